@@ -1,0 +1,14 @@
+# Notes
+
+## Open questions
+- The spec has both "a slow replay of the decisive roll" and "play slows for the decisive heave". They're taken to be one move, which slows as it happens and is then replayed.
+- The spec leaves the cast open, but names a tinker and a magistrate. Both are in every bed.
+
+## Rules that must always hold
+1. The blanket never gains or loses cloth.
+2. The possession figures account for every inch, and agree with the picture.
+3. The blanket covers five. Somebody is always left out, except for one breath when everyone fits.
+4. Only someone who is left out rolls for the blanket. They shiver first, and the roll bares someone else.
+5. Nobody turns over without a cause that you can see.
+6. The loop has no seam: it ends as it began, and its last turn provokes its first.
+7. Every seed gives a whole final, and the same seed always gives the same one.

@@ -13,6 +13,7 @@ pub const spooned = width / 6
 
 // A place in the bed, counted from the left.
 pub type Berth = Int where 0 <= it <= 5
+pub const berths: [Berth; 6] = [0, 1, 2, 3, 4, 5]
 
 pub table Side | sign: Int {
   left         | -1

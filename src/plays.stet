@@ -1,0 +1,167 @@
+// The laws of the game: each move that a sleeper can make, whom it turns, and why.
+import ./blanket { Berth, Blanket, Length, Side, inch, spooned, sprawled }
+import ./cast { Guest }
+
+const arms_reach = 30 * inch
+const quarter_girth = 10 * inch  // the cloth that a quarter turn winds or unwinds
+const elbow_drag = 10 * inch
+const flinch_drag = 5 * inch  // for each sleeper whom a cold foot sets off
+
+// `facing` counts quarter turns to the right: 0 is on the back, and 2 is face down.
+pub data Bed { cloth: Blanket, facing: [Int; 6] }
+
+pub type Cause =
+  | cold  // they've been left out for as long as they can bear
+  | elbow(Berth)
+  | foot(Berth)
+  | bump(Berth)  // a neighbor turned into them
+  | tug          // the cloth that they're wound in moved
+  | feather
+
+pub data Turn { who: Berth, quarters: Int, cause: Cause }
+
+pub type Move = roll | elbow | cold_foot | heave | huddle | knee
+
+// In a play, `actor` makes a move, and `length` of cloth travels `toward` one side. The turns are
+// in the order that they start.
+pub data Play {
+  move: Move,
+  actor: Berth,
+  toward: Side,
+  length: Length,
+  turns: List<Turn>,
+  before: Bed,
+  after: Bed,
+}
+
+fn Bed.changed(self, cloth: Blanket, turns: [Turn]) -> Bed {
+  var facing = @facing
+  for turn in turns {
+    facing[turn.who] = (facing[turn.who] + turn.quarters).floor_mod(4)
+  }
+
+  Bed { cloth, facing }
+}
+
+pub fn Bed.left_out(self) -> List<Berth> {
+  blanket.berths.filter(berth => @cloth.leaves_out(berth))
+}
+
+pub fn Play.newly_bared(self) -> List<Berth> {
+  @after.left_out().filter(berth => not @before.cloth.leaves_out(berth))
+}
+
+// Everyone is on their back, and the sleeper at one edge has nothing.
+pub fn opening(bare_side: Side) -> Bed {
+  Bed {
+    cloth: blanket.flat(sprawled, if bare_side is :left { sprawled } else { 0 }),
+    facing: [0; 6],
+  }
+}
+
+// A turn that's long enough to move `length` of cloth, and ends in a way that the sleeper can lie.
+fn Bed.turn(self, guests: [Guest], who: Berth, toward: Side, length: Int, cause: Cause) -> Turn {
+  var quarters = length.ceil_div(quarter_girth) * toward.sign
+  if (@facing[who] + quarters).floor_mod(4) == 2 and not guests[who].burrows {
+    quarters += toward.sign
+  }
+
+  Turn { who, quarters, cause }
+}
+
+// Adds a turn for each spool that the moving cloth spins, unless they're turning already.
+fn Bed.add_tugs(self, guests: [Guest], toward: Side, cloth: Blanket, edit turns: List<Turn>) {
+  for side in Side.all {
+    who = @cloth.spool(side) else continue
+    if turns.any(turn => turn.who == who) { continue }
+    length = (cloth.hem(side).wound - @cloth.hem(side).wound).abs()
+    turns.push(@turn(guests, who, toward, length, :tug))
+  }
+}
+
+// Someone who is left out takes hold of the hem, and rolls outward until `wound` is round them.
+// Returns none if they can't get at the hem, or if the roll would cost nobody their cover.
+fn wind_up(bed: Bed, guests: [Guest], move: Move, actor: Berth, wound: Int) -> Play? {
+  claim if result is some(play) {
+    bed.cloth.leaves_out(actor) and not play.newly_bared().is_empty()
+  }
+
+  toward = blanket.nearer_side(actor)
+  gap = bed.cloth.hem(toward).inset - blanket.crown_inset(toward, actor)
+  if not bed.cloth.leaves_out(actor) or not (0 <= gap <= arms_reach) { return none }
+
+  length = gap + wound
+  cloth = try bed.cloth.pulled(toward, length, roller: actor)
+  var turns: List<Turn> = [bed.turn(guests, actor, toward, wound, :cold)]
+  bed.add_tugs(guests, toward, cloth, edit turns)
+
+  play = Play { move, actor, toward, length, turns, before: bed, after: bed.changed(cloth, turns) }
+  if play.newly_bared().is_empty() { none } else { play }
+}
+
+pub fn roll(bed: Bed, guests: [Guest], actor: Berth) -> Play? {
+  wind_up(bed, guests, :roll, actor, guests[actor].winds * inch)
+}
+
+// The decisive roll, which winds up half the blanket. It takes the room at the edge of the bed.
+pub fn heave(bed: Bed, guests: [Guest], actor: Berth) -> Play? {
+  if actor is not 0 | 5 { return none }
+  wind_up(bed, guests, :heave, actor, blanket.width / 2)
+}
+
+// An elbow turns a neighbor, and a cold foot sets off three in a row. They turn away from it, and
+// drag the cloth along. Returns none unless they're all under the blanket, and it has room to move.
+pub fn strike(bed: Bed, guests: [Guest], actor: Berth, toward: Side) -> Play? {
+  (move, count, drag, first_cause) = match guests[actor].weapon {
+    :elbow => (Move.elbow, 1, elbow_drag, Cause.elbow(actor))
+    :cold_foot => (Move.cold_foot, 3, flinch_drag, Cause.foot(actor))
+  }
+
+  var turns = List<Turn>(), who = actor, cause = first_cause
+  for _ in 0..count {
+    who = try toward.neighbor(who)
+    if bed.cloth.leaves_out(who) { return none }
+    turns.push(bed.turn(guests, who, toward, drag, cause))
+    cause = :bump(who)
+  }
+
+  length = count * drag
+  cloth = try bed.cloth.pulled(toward, length)
+  bed.add_tugs(guests, toward, cloth, edit turns)
+  Play { move, actor, toward, length, turns, before: bed, after: bed.changed(cloth, turns) }
+}
+
+// The three whom the heave left out haul the cloth back, which unwinds the champion. Then they
+// burrow inward for warmth, and bump the rest into a row of spoons that all face one way.
+pub fn huddle(decisive: Play, face: Side) -> Play {
+  bed = decisive.after
+  toward = decisive.toward.opposite()
+  actor = 5 - decisive.actor
+
+  // The champion spins at least once on the way out.
+  spin = 4 + ((face.sign - bed.facing[decisive.actor]) * toward.sign).floor_mod(4)
+  var turns: List<Turn> = [Turn { who: decisive.actor, quarters: spin * toward.sign, cause: :tug }]
+  for step in 0..5 {
+    who = actor - step * toward.sign
+    quarters = (face.sign - bed.facing[who] + 1).floor_mod(4) - 1
+    cause: Cause = if bed.cloth.leaves_out(who) { :cold } else { :bump(who + toward.sign) }
+    turns.push(Turn { who, quarters, cause })
+  }
+
+  after = bed.changed(blanket.flat(spooned, 0), turns)
+  length = bed.cloth.hem(decisive.toward).wound
+  Play { move: :huddle, actor, toward, length, turns, before: bed, after }
+}
+
+// A feather tickles one of the spoons, whose knee comes up. It knocks the row apart in both
+// directions, and draws the blanket off the sleeper at the front.
+pub fn knee(bed: Bed, actor: Berth, face: Side) -> Play {
+  turns = blanket.berths.sorted_by(who => (who - actor).abs()).map(who => {
+    cause: Cause = if who == actor { :feather } else { :bump(who - (who - actor).sign()) }
+    Turn { who, quarters: -face.sign, cause }
+  })
+
+  after = bed.changed(opening(face).cloth, turns)
+  toward = face.opposite()
+  Play { move: :knee, actor, toward, length: sprawled / 2, turns, before: bed, after }
+}

@@ -1,0 +1,116 @@
+// Plays out one night from a seed. The sleepers' habits decide most of it.
+import random
+import ./blanket { Berth, Side, inch }
+import ./cast { Guest }
+import ./plays { Bed, Play }
+
+// The plays form a ring: the first starts from the bed that the last one leaves. They always end
+// with a heave, a huddle and a knee.
+pub data Night {
+  guests: List<Guest>,
+  plays: List<Play>,
+  ankle_play: Size,  // a play that begins with the tinker's ankle in the open
+  creep_play: Size,  // a play in which the hem creeps toward the magistrate's shoulder
+}
+
+// How often someone who has just turned lashes out, if there's anyone to hit.
+const chance_of_a_strike = 0.6
+
+// Most nights are dull or end in a deadlock, so this plays them until one is fit to be the final.
+pub fn stage(edit rng: random.Rng) -> Night {
+  loop {
+    if attempt(edit rng) is some(night) { return night }
+  }
+}
+
+fn attempt(edit rng: random.Rng) -> Night? {
+  guests = cast.draw(edit rng)
+  bare_side = Side.all[rng.below(2)]
+  var played = try contest(edit rng, guests, plays.opening(bare_side))
+  if not is_varied(played) { return none }
+
+  creep_play = try played.find_last_where(play => {
+    creeping_hem(play, berth_of(guests, :magistrate)) is not none
+  })
+
+  ankle_play = try played.find_last_where(play => {
+    play.move is :roll and play.before.cloth.held(berth_of(guests, :tinker)) == 0
+  })
+
+  truce = plays.huddle(played[played.size - 1], bare_side)
+  ticklish = rng.between(1, 2) + if bare_side is :left { 0 } else { 2 }
+  played.push(truce)
+  played.push(plays.knee(truce.after, ticklish, bare_side))
+  Night { guests, plays: played, ankle_play, creep_play }
+}
+
+// The plays up to and including the heave, or none if play stalls or drags on.
+fn contest(edit rng: random.Rng, guests: [Guest], opening: Bed) -> List<Play>? {
+  var played = List<Play>(), bed = opening, waited = [0; 6]
+  while played.size < 9 {
+    retort = if played.last() is some(last) and rng.chance(chance_of_a_strike) {
+      lash_out(edit rng, guests, last)
+    } else {
+      none
+    }
+
+    play = retort else (try crack(bed, guests, waited, may_heave: played.size >= 6))
+    played.push(play)
+    if play.move is :heave { return played }
+
+    for berth in blanket.berths {
+      waited[berth] = if bed.cloth.leaves_out(berth) { waited[berth] + 1 } else { 0 }
+    }
+
+    bed = play.after
+  }
+
+  none
+}
+
+// The last sleeper to turn flings out a limb, though nobody strikes straight back.
+fn lash_out(edit rng: random.Rng, guests: [Guest], last: Play) -> Play? {
+  restless = (try last.turns.last_where(turn => turn.cause is not :tug or last.move is :roll)).who
+  toward = if last.move is :roll { Side.all[rng.below(2)] } else { last.toward }
+  plays.strike(last.after, guests, restless, toward)
+}
+
+// Of those who are left out, the one with the least patience left acts. They roll if they can get
+// at the hem, and otherwise take it out on their neighbor. Each play that they've `waited` through
+// costs them a second of patience.
+fn crack(bed: Bed, guests: [Guest], waited: [Int; 6], may_heave: Bool = false) -> Play? {
+  for who in bed.left_out().sorted_by(berth => guests[berth].patience - waited[berth]) {
+    if may_heave and plays.heave(bed, guests, who) is some(play) { return play }
+    if plays.roll(bed, guests, who) is some(play) { return play }
+    inward = blanket.nearer_side(who).opposite()
+    if plays.strike(bed, guests, who, inward) is some(play) { return play }
+  }
+
+  none
+}
+
+fn is_varied(played: [Play]) -> Bool {
+  played.count(play => play.move is :roll) >= 3
+    and played.any(play => play.move is :elbow)
+    and played.any(play => play.move is :cold_foot)
+}
+
+pub fn berth_of(guests: [Guest], guest: Guest) -> Berth {
+  guests.find(guest)
+    else panic("only the tinker and the magistrate are looked for, and they qualify")
+}
+
+// The loose hem that a strike drags to within a hand's breadth of this sleeper's shoulder.
+pub fn creeping_hem(play: Play, berth: Berth) -> Side? {
+  if play.move is not :elbow | :cold_foot { return none }
+  for side in Side.all {
+    (before, after) = (play.before.cloth.hem(side), play.after.cloth.hem(side))
+    from = before.inset - blanket.crown_inset(side, berth)
+    to = after.inset - blanket.crown_inset(side, berth)
+    is_loose = before.wound == 0 and after.wound == 0
+    is_closing = from.sign() == to.sign() and to.abs() < from.abs()
+    if is_loose and is_closing and to.abs() <= 10 * inch { return side }
+  }
+
+  none
+}

@@ -1,0 +1,86 @@
+// These judge a night by the spec's words, from the beds before and after each play.
+
+fn for_many_nights(check: fn(Night)) {
+  for seed in 0..300 {
+    var rng = random.new(seed)
+    check(stage(edit rng))
+  }
+}
+
+fn is_cold(bed: Bed, who: Berth) -> Bool { bed.cloth.possession(who) <= 10 }
+
+test "each play starts where the one before it ended, and the first where the last did" {
+  for_many_nights(night => {
+    for at, play in night.plays {
+      expect play.after == night.plays[(at + 1) % night.plays.size].before
+    }
+  })
+}
+
+test "the last play bares the sleeper who makes the first" {
+  for_many_nights(night => {
+    (first, last) = (night.plays[0], night.plays[night.plays.size - 1])
+    expect last.move == :knee and first.move == :roll
+    expect not is_cold(last.before, first.actor) and is_cold(last.after, first.actor)
+  })
+}
+
+test "everyone fits just once, before the knee" {
+  for_many_nights(night => {
+    for play in night.plays {
+      expect blanket.berths.any(who => is_cold(play.before, who)) == (play.move is not :knee)
+    }
+  })
+}
+
+test "a roller was left out, ends up as a spool, and bares someone else" {
+  for_many_nights(night => {
+    for play in night.plays {
+      if play.move is not :roll | :heave { continue }
+      expect is_cold(play.before, play.actor)
+      expect play.after.cloth.spool(play.toward) == play.actor
+      expect blanket.berths.any(who => is_cold(play.after, who) and not is_cold(play.before, who))
+    }
+  })
+}
+
+test "nobody turns without a cause that's next to them" {
+  for_many_nights(night => {
+    for play in night.plays {
+      for who in blanket.berths {
+        turns = play.turns.filter(turn => turn.who == who)
+        expect turns.size <= 1
+        expect (play.before.facing[who] + turns.sum(turn => turn.quarters)).floor_mod(4)
+          == play.after.facing[who]
+      }
+
+      for at, turn in play.turns {
+        expect match turn.cause {
+          :cold => is_cold(play.before, turn.who)
+          :elbow(from) | :foot(from) => from == play.actor and (from - turn.who).abs() == 1
+          :bump(from) => (from - turn.who).abs() == 1 and play.turns[..at].any(t => t.who == from)
+          :tug => Side.all.any(side => play.before.cloth.spool(side) == turn.who)
+          :feather => play.move is :knee and turn.who == play.actor
+        }
+      }
+    }
+  })
+}
+
+test "every night has the moments that the spec names" (seed: Int) {
+  var rng = random.new(seed)
+  night = stage(edit rng)
+  for move in plays.Move.all { expect night.plays.any(play => play.move == move) }
+  expect night.plays.count(play => play.move is :heave) == 1
+
+  tinker = berth_of(night.guests, :tinker)
+  expect night.plays[night.ankle_play].before.cloth.possession(tinker) == 0
+  expect night.plays[night.creep_play].move is :elbow | :cold_foot
+}
+
+test "the less patient of two cold sleepers acts first" {
+  guests: List<Guest> = [:tinker, :sailor, :friar, :widow, :magistrate, :baker]
+  bed = (plays.roll(plays.opening(:left), guests, 0) else panic("the tinker can roll")).after
+  expect crack(bed, guests, [0; 6])?.actor == 5
+  expect crack(bed, guests, [0, 0, 0, 0, 3, 0])?.actor == 4
+}

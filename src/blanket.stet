@@ -38,6 +38,8 @@ pub type Pitch = Int where spooned <= it <= sprawled
 // length is `wound` round whoever lies there.
 pub data Hem { inset: Length, wound: Length = 0 }
 
+pub fn Hem.inches_wound(self) -> F64 { F64(@wound) / F64(inch) }
+
 pub type Blanket {
   pub readonly pitch: Pitch,  // the width of each berth
   pub readonly left: Hem,

@@ -120,10 +120,15 @@ pub fn slice(cloth: Blanket, bodies: [Body; 6]) -> List<Spot> {
 }
 
 // Where each mark appears from overhead. One that has gone round a spool is at its outer edge.
-pub fn from_overhead(marks: [Spot]) -> List<F64> {
-  var xs = marks.map(mark => mark.x)
-  middle = xs.size / 2
-  for at in reverse 0..middle { xs[at] = min(xs[at], xs[at + 1]) }
-  for at in middle + 1..xs.size { xs[at] = max(xs[at], xs[at - 1]) }
-  xs
+pub fn from_overhead(take marks: List<Spot>) -> List<Spot> {
+  middle = marks.size / 2
+  for at in reverse 0..middle {
+    if marks[at].x > marks[at + 1].x { marks[at] = marks[at + 1] }
+  }
+
+  for at in middle + 1..marks.size {
+    if marks[at].x < marks[at - 1].x { marks[at] = marks[at - 1] }
+  }
+
+  marks
 }

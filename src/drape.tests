@@ -33,7 +33,7 @@ test "a knee takes its tent out of the hem" {
 
 test "the cloth is drawn over those who possess it, and no others" (length: Pull) {
   cloth = rolled(length)
-  xs = from_overhead(slice(cloth, ordinary))
+  xs = from_overhead(slice(cloth, ordinary)).map(mark => mark.x)
   expect xs.is_sorted()
   for berth in blanket.berths {
     x = crown_x(cloth.pitch, berth)

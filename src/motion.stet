@@ -114,6 +114,9 @@ pub data Figure {
   tickle: F64 = 0.0,
 }
 
+// Everyone is narrower on their side.
+pub fn Figure.breadth(self) -> F64 { 1.0 - 0.14 * @angle.sin().powi(2) }
+
 // A strike is drawn back, lands at the end of the lead, and lingers.
 fn Act.strike(self, time: F64) -> F64 {
   (0.45 * ramp(time, 0.1, 0.5) + 0.55 * ramp(time, @lead - 0.25, 0.25))
@@ -151,7 +154,7 @@ pub fn Act.figure(self, who: Berth, time: F64) -> Figure {
   if who == @play.actor {
     match @play.move {
       :roll | :heave => {
-        wound = F64(@cloth(time).hem(@play.toward).wound) / F64(blanket.inch)
+        wound = @cloth(time).hem(@play.toward).inches_wound()
         figure.reach = ramp(time, @lead - 1.2, 0.7) * (1.0 - ramp(wound, 2.0, 10.0))
       }
       :elbow => figure.jab = @strike(time)

@@ -5,6 +5,7 @@ import ./blanket { Berth, Blanket }
 import ./drape
 import ./motion { Act, Figure }
 import ./night { Night }
+import ./plays { Play }
 
 pub data Frame {
   act: Size,
@@ -29,6 +30,10 @@ pub fn Broadcast.new(take night: Night) -> Broadcast {
   frames.push(shoot(acts, acts.size - 1, acts[acts.size - 1].duration()))
   Broadcast { night, acts, frames }
 }
+
+pub fn Broadcast.play(self, frame: Frame) -> read Play { @acts[frame.act].play }
+
+pub fn Broadcast.frame_at(self, act: Size, time: F64) -> Frame { shoot(@acts, act, time) }
 
 // The time that each frame shows, when a stretch of an act is on screen for this many `seconds`.
 fn sweep(from: F64, to: F64, seconds: F64) -> List<F64> {

@@ -9,7 +9,7 @@ import ../curves { Point, ramp }
 import ../drape { Body, Spot }
 
 pub const top = 222.0
-pub const bottom = 542.0
+pub const bottom = 558.0
 
 // The radius of a body at each row, and the height of a raised knee there.
 const radii = [57.0, 59.0, 56.0, 58.0, 57.0, 52.0, 47.0, 44.0, 42.0]
@@ -40,6 +40,12 @@ pub fn bodies(frame: Frame, row: Size) -> [Body; 6] {
     radius: radii[row] * figure.breadth() * (1.0 + 0.08 * frame.breath),
     tent: tent[row] * figure.knee,
   })
+}
+
+// Where a hem is, at the level of the shoulders.
+pub fn hem_x(frame: Frame, side: Side) -> F64 {
+  marks = drape.from_overhead(drape.slice(frame.cloth, bodies(frame, 1)))
+  marks[if side is :left { 0 } else { marks.size - 1 }].x
 }
 
 fn row_y(row: Int) -> F64 { curves.mix(top, bottom, F64(row) / F64(radii.size - 1)) }

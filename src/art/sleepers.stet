@@ -5,16 +5,21 @@ import ../blanket { Berth }
 import ../broadcast { Broadcast }
 import ../curves { Point }
 import ../drape
+import ./body
 import ./head
 
 pub const head_y = 178.0
 
-pub fn under_blanket() -> Html { inked(blanket.berths.map(pillow)) }
+pub fn under_blanket(show: Broadcast) -> Html {
+  inked(
+    blanket.berths.map(pillow) + blanket.berths.map(who => placed(show, who, body.draw(show, who)))
+  )
+}
 
 pub fn over_blanket(show: Broadcast) -> Html {
   inked(blanket.berths.map(who => {
     face = head.draw(show.night.guests[who], who, show.frames.map(frame => frame.figures[who]))
-    placed(show, who, "<g transform='translate(0 {head_y})'>{face}</g>")
+    placed(show, who, "{body.busy_limbs(show, who)}<g transform='translate(0 {head_y})'>{face}</g>")
   }))
 }
 

@@ -18,6 +18,9 @@ pub const ankle_seconds = 4.0
 // In a huddle, hauling the cloth back takes this long, and then the squeeze begins.
 const haul_seconds = 2.4
 
+// How long anyone can bear a feather on the sole.
+pub const tickle_seconds = 0.8
+
 pub fn acts(night: Night) -> List<Act> {
   List.filled_by(night.plays.size, at => {
     play = night.plays[at]
@@ -161,7 +164,7 @@ pub fn Act.figure(self, who: Berth, time: F64) -> Figure {
       :cold_foot => figure.kick = @strike(time)
       :knee => {
         figure.knee = ramp(time, @lead, 0.4) - ramp(time, @duration() - 1.1, 1.0)
-        figure.tickle = pulse(time, @lead - 0.8, @lead + 0.1, 0.1)
+        figure.tickle = pulse(time, @lead - tickle_seconds, @lead + 0.1, 0.1)
       }
       :huddle => {}
     }

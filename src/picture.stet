@@ -2,6 +2,7 @@
 import markup
 import random
 import ./art/cloth
+import ./art/cues
 import ./art/sleepers
 import ./broadcast { Broadcast }
 import ./night
@@ -17,7 +18,7 @@ pub fn of_seed(seed: Int) -> Text {
     <title>Six Sleepers, One Blanket: final no. {seed}</title>
     <clipPath id='screen'><path d='M0 0H1280V800H0z'/></clipPath>
     <g clip-path='url(#screen)'>
-    {room}{sleepers.under_blanket(show)}{cloth.draw(show)}{sleepers.over_blanket(show)}
+    {room}{sleepers.under_blanket(show)}{cloth.draw(show)}{sleepers.over_blanket(show)}{cues.draw(show)}
     </g>
     </svg>
 

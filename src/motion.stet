@@ -12,6 +12,9 @@ pub data Act { play: Play, lead: F64, pull: F64, rest: F64 }
 pub fn Act.landing(self) -> F64 { @lead + @pull }
 pub fn Act.duration(self) -> F64 { @lead + @pull + @rest }
 
+// When a strike has run its course, and only the creeping of the hem is left to watch.
+pub fn Act.creep_start(self) -> F64 { @lead + 1.6 }
+
 // The extra time that the commentator takes over the tinker's ankle.
 pub const ankle_seconds = 4.0
 
@@ -29,10 +32,10 @@ pub fn acts(night: Night) -> List<Act> {
     creep = if at == night.creep_play { 4.4 } else { 0.0 }
     match play.move {
       :roll => Act { play, lead: aside + endurance, pull: 1.8, rest: 1.2 }
-      :heave => Act { play, lead: endurance + 0.6, pull: 2.0, rest: 2.6 }
+      :heave => Act { play, lead: endurance + 0.6, pull: 2.0, rest: 3.2 }
       :elbow => Act { play, lead: 1.2, pull: 1.0 + creep, rest: 1.2 }
       :cold_foot => Act { play, lead: 1.4, pull: 2.0 + creep, rest: 1.2 }
-      :huddle => Act { play, lead: 1.8, pull: haul_seconds + 2.6, rest: 0.8 }
+      :huddle => Act { play, lead: 2.2, pull: haul_seconds + 2.6, rest: 0.8 }
       :knee => Act { play, lead: 5.4, pull: 2.0, rest: 1.8 }
     }
   })

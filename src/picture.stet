@@ -1,10 +1,12 @@
 // Puts the whole broadcast together as one SVG.
 import markup
 import random
+import ./animation
 import ./art/cloth
 import ./art/cues
 import ./art/sleepers
 import ./broadcast { Broadcast }
+import ./curves { Point }
 import ./night
 
 const room: Html = embed "art/room.svg"
@@ -12,16 +14,35 @@ const room: Html = embed "art/room.svg"
 pub fn of_seed(seed: Int) -> Text {
   var rng = random.new(seed)
   show = Broadcast(night.stage(edit rng))
+  scene = Html.join([
+    room,
+    sleepers.under_blanket(show),
+    cloth.draw(show),
+    sleepers.over_blanket(show),
+    cues.draw(show),
+  ])
+
   svg: Html = """
     <svg xmlns='http://www.w3.org/2000/svg' viewBox='0 0 1280 800'
      font-family='Helvetica Neue, Arial, Liberation Sans, sans-serif'>
     <title>Six Sleepers, One Blanket: final no. {seed}</title>
     <clipPath id='screen'><path d='M0 0H1280V800H0z'/></clipPath>
     <g clip-path='url(#screen)'>
-    {room}{sleepers.under_blanket(show)}{cloth.draw(show)}{sleepers.over_blanket(show)}{cues.draw(show)}
+    {through_camera(show, scene)}
     </g>
     </svg>
 
     """
   svg.xml()
+}
+
+fn through_camera(show: Broadcast, scene: Html) -> Html {
+  cameras = show.frames.map(frame => show.camera(frame))
+  screen = broadcast.wide.center
+  animation.moved(
+    cameras.map(camera => {
+      Point(screen.x - camera.center.x * camera.zoom, screen.y - camera.center.y * camera.zoom)
+    }),
+    animation.scaled(cameras.map(camera => Point(camera.zoom, camera.zoom)), scene),
+  )
 }

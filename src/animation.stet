@@ -33,10 +33,16 @@ fn keyframes(frames: [List<F64>], tolerance: F64) -> List<Int> {
   kept
 }
 
+// The frames to keep of something that jumps from one value to the next.
+fn changes(frames: [List<F64>]) -> List<Int> {
+  List.filled_by(frames.size, at => at).filter(at => at == 0 or frames[at] != frames[at - 1])
+}
+
 table Property | opening: Str {
   shape        | `animate attributeName="d"`
   opacity      | `animate attributeName="opacity"`
   translate    | `animateTransform attributeName="transform" type="translate"`
+  step         | `animateTransform attributeName="transform" type="translate" calcMode="discrete"`
   rotate       | `animateTransform attributeName="transform" type="rotate"`
   scale        | `animateTransform attributeName="transform" type="scale"`
 }
@@ -48,7 +54,7 @@ fn animate(
   tolerance: F64,
   write: fn([F64]) -> Text,
 ) -> Html {
-  kept = keyframes(frames, tolerance)
+  kept = if property is :step { changes(frames) } else { keyframes(frames, tolerance) }
   values = kept.map(at => write(frames[at]))
   if values.all(value => value == values[0]) { return "" }
 
@@ -74,6 +80,13 @@ fn transformed(property: Property, frames: [List<F64>], places: Int, inner: Html
 
 pub fn moved(points: [Point], inner: Html) -> Html {
   transformed(:translate, points.map(point => copy [point.x, point.y][..]), 1, inner)
+}
+
+// Jumps down by each offset, and is never seen in between.
+pub fn stepped(offsets: [Int], inner: Html) -> Html {
+  frames = offsets.map(offset => List.filled(1, F64(offset)))
+  change = animate(:step, frames, 0.0, values => "0 {numbers(values, 0)}")
+  "<g transform='translate(0 {offsets[0]})'>{change}{inner}</g>"
 }
 
 pub fn scaled(factors: [Point], inner: Html) -> Html {

@@ -26,3 +26,9 @@ test "the frames that are dropped can be drawn from those that are kept" (steps:
     }
   }
 }
+
+test "a stepped value is written each time that it changes" {
+  expect stepped([0, 0, 30, 60, 60], "")
+    .text()
+    .contains(`keyTimes="0;0.5;0.75" values="0 0;0 30;0 60"`)
+}

@@ -4,6 +4,7 @@ import random
 import ./animation
 import ./art/cloth
 import ./art/cues
+import ./art/scoreboard
 import ./art/sleepers
 import ./broadcast { Broadcast }
 import ./curves { Point }
@@ -16,6 +17,7 @@ pub fn of_seed(seed: Int) -> Text {
   show = Broadcast(night.stage(edit rng))
   scene = Html.join([
     room,
+    scoreboard.nameplates(show),
     sleepers.under_blanket(show),
     cloth.draw(show),
     sleepers.over_blanket(show),
@@ -29,6 +31,7 @@ pub fn of_seed(seed: Int) -> Text {
     <clipPath id='screen'><path d='M0 0H1280V800H0z'/></clipPath>
     <g clip-path='url(#screen)'>
     {through_camera(show, scene)}
+    {scoreboard.panel(show)}
     </g>
     </svg>
 

@@ -14,6 +14,7 @@ pub const bottom = 558.0
 // The radius of a body at each row, and the height of a raised knee there.
 const radii = [57.0, 59.0, 56.0, 58.0, 57.0, 52.0, 47.0, 44.0, 42.0]
 const tent = [0.0, 0.0, 2.0, 10.0, 30.0, 44.0, 34.0, 22.0, 14.0]
+pub const knee_row = 5
 
 // The cloth is pulled at the shoulder, and each row follows this many seconds after the one above.
 const row_lag = 0.03

@@ -27,11 +27,11 @@ pub const tickle_seconds = 0.8
 pub fn acts(night: Night) -> List<Act> {
   List.filled_by(night.plays.size, at => {
     play = night.plays[at]
-    endurance = 1.6 + 0.6 * F64(night.guests[play.actor].patience)
+    endurance = 2.4 + 0.4 * F64(night.guests[play.actor].patience)
     aside = if at == night.ankle_play { ankle_seconds } else { 0.0 }
     creep = if at == night.creep_play { 4.4 } else { 0.0 }
     match play.move {
-      :roll => Act { play, lead: aside + endurance, pull: 1.8, rest: 1.2 }
+      :roll => Act { play, lead: aside + endurance, pull: 2.0, rest: 1.2 }
       :heave => Act { play, lead: endurance + 0.6, pull: 2.0, rest: 3.2 }
       :elbow => Act { play, lead: 1.2, pull: 1.0 + creep, rest: 1.2 }
       :cold_foot => Act { play, lead: 1.4, pull: 2.0 + creep, rest: 1.2 }

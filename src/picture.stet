@@ -6,7 +6,9 @@ import ./art/cloth
 import ./art/cues
 import ./art/scoreboard
 import ./art/sleepers
+import ./art/titles
 import ./broadcast { Broadcast }
+import ./commentary
 import ./curves { Point }
 import ./night
 
@@ -32,6 +34,7 @@ pub fn of_seed(seed: Int) -> Text {
     <g clip-path='url(#screen)'>
     {through_camera(show, scene)}
     {scoreboard.panel(show)}
+    {titles.captions(show, commentary.write(rng, show))}
     </g>
     </svg>
 

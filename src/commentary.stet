@@ -1,0 +1,162 @@
+// The hushed captions. Every name and figure in them comes from the play that they describe.
+import random
+import ./blanket { Berth }
+import ./broadcast { Broadcast, Frame }
+import ./form_guide { form }
+import ./motion { Act }
+import ./night
+import ./plays { Play }
+
+// A caption comes up at a moment of an act, and stays until the next one does.
+pub data Caption {
+  act: Size,
+  time: F64,
+  subject: Berth?,  // whose name is shown above it, or none for the whole bed
+  words: Text,
+  is_replay: Bool = false,
+}
+
+pub fn Caption.is_due(self, frame: Frame) -> Bool {
+  frame.act == @act and frame.time >= @time and (frame.feed is :replay) == @is_replay
+}
+
+type Commentator { rng: random.Rng, names: List<Text>, act: Size = 0, said: List<Caption> = [] }
+
+pub fn write(take rng: random.Rng, show: Broadcast) -> List<Caption> {
+  var voice = Commentator { rng, names: show.night.guests.map(guest => "{guest.name}") }
+  for at, act in show.acts {
+    voice.act = at
+    match act.play.move {
+      :roll => voice.call_roll(show, act)
+      :elbow | :cold_foot => voice.call_strike(act.play)
+      :heave => voice.call_heave(act)
+      :huddle => voice.call_huddle(act)
+      :knee => voice.call_knee(act)
+    }
+
+    if at == show.night.creep_play { voice.call_creep(show, act) }
+  }
+
+  voice.said
+}
+
+// Says one of the lines, and repeats itself only if it has used them all.
+fn Commentator.say(edit self, time: F64, subject: Berth?, lines: [Text], ending: Str = "") {
+  fresh = lines.filter(line => not @said.any(caption => caption.words.starts_with(line)))
+  line = @rng.choice(fresh) else lines[@rng.below(lines.size)]
+  @said.push(Caption { act: @act, time, subject, words: line + ending })
+}
+
+fn Commentator.call_roll(edit self, show: Broadcast, act: Act) {
+  who = act.play.actor
+  (name, notes) = (@names[who], form(show.night.guests[who]))
+  var start = 0.0
+  if @act == show.night.ankle_play {
+    @say(0.0, night.berth_of(show.night.guests, :tinker), [
+      "If I can just draw your attention to the tinker’s ankle. Nothing on it at all.",
+      "There. The tinker’s ankle. You cannot leave that unmarked at this level.",
+      "Look at the space around the tinker’s ankle. Acres of it.",
+    ])
+    start = motion.ankle_seconds
+  }
+
+  @say(start, who, notes.enduring.map(line => "{line}"))
+  @say(
+    act.lead,
+    who,
+    ["{notes.rolling}", "Over goes the {name}, for {act.play.length / blanket.inch} inches."],
+    casualties(act.play.newly_bared().map(berth => @names[berth]), @act),
+  )
+}
+
+fn casualties(names: [Text], act: Size) -> Text {
+  match names {
+    [name] => " The {name} {["is out", "pays", "has the draft"][act % 3]}."
+    [_, _] => " {["That bares two", "Two out in the cold"][act % 2]}."
+    else => " Carnage."
+  }
+}
+
+fn Commentator.call_strike(edit self, play: Play) {
+  (name, victim) = (@names[play.actor], @names[play.turns[0].who])
+  if play.move is :elbow {
+    @say(0.0, play.actor, [
+      "An elbow from the {name}, and the {victim} turns. Nothing given.",
+      "The {name} finds the {victim}’s ribs. Asleep, so perfectly legal.",
+      "Just a touch of elbow. The {victim} takes the hint.",
+      "The {name} leads with the elbow. Over goes the {victim}.",
+    ])
+  } else {
+    (second, third) = (@names[play.turns[1].who], @names[play.turns[2].who])
+    @say(0.0, play.actor, [
+      "The cold foot. There goes the {victim}… the {second}… the {third}.",
+      "Oh, that foot is like a trout. One, two, three of them.",
+      "The {name} has been chilling that foot all night. Three go over.",
+      "One cold foot on the {victim}, and the {third} gets to hear of it.",
+    ])
+  }
+}
+
+fn Commentator.call_creep(edit self, show: Broadcast, act: Act) {
+  who = night.berth_of(show.night.guests, :magistrate)
+  is_gaining = act.play.after.cloth.held(who) > act.play.before.cloth.held(who)
+    or act.play.after.cloth.leaves_out(who)
+  @say(
+    act.creep_start() + 0.4,
+    who,
+    [
+      "The hem creeps toward the magistrate’s shoulder.",
+      "Now watch the hem, and the magistrate’s shoulder.",
+    ],
+    if is_gaining { " So very nearly justice." } else { " Nobody has told him." },
+  )
+}
+
+fn Commentator.call_heave(edit self, act: Act) {
+  who = act.play.actor
+  (name, inches) = (@names[who], act.play.after.cloth.possession(who))
+  @say(0.0, who, [
+    "The {name} has gone very quiet. I think this may be it.",
+    "Something has changed in the {name}. Even the mice have stopped.",
+    "No feeling left in the {name}, for the toes or for anyone else.",
+  ])
+  @say(act.lead, who, [
+    "Here is the heave. Still going… still going…",
+    "The heave. Oh, my word. Oh, my word.",
+  ])
+  @say(act.landing(), who, [
+    "{inches} inches. Three in the cold. The {name} is champion of the bed.",
+    "{inches} percent possession, and the {name} will remember none of it.",
+  ])
+  @say(0.0, who, [
+    "See it again. It all comes from the hip, and the stripes simply follow.",
+    "Once more, slowly. Count the stripes going under. No conscience at all.",
+    "Any children still awake should study this: grip, turn, and keep turning.",
+  ])
+  @said[@said.size - 1].is_replay = true
+}
+
+fn Commentator.call_huddle(edit self, act: Act) {
+  champion = @names[act.play.turns[0].who]
+  @say(0.0, none, [
+    "But the cold three have formed a league, and the {champion} is unwound.",
+    "Back live, and they’re hauling it in together. The {champion} unravels.",
+  ])
+  @say(act.landing() - 2.4, none, [
+    "They’re closing up. Everyone is going on their side.",
+    "Now this is unusual. They appear to be playing spoons.",
+  ])
+}
+
+fn Commentator.call_knee(edit self, act: Act) {
+  (name, loser) = (@names[act.play.actor], @names[act.play.newly_bared()[0]])
+  @say(0.0, none, [
+    "All six. I hardly dare say it. They fit.",
+    "Thirty years I have covered this bed. They all fit.",
+  ])
+  @say(3.2, none, ["Is that a feather?", "Oh. Oh, no. Not the foot."])
+  @say(act.lead, act.play.actor, [
+    "And up comes the {name}’s knee. The {loser} is out.",
+    "It’s the knee. It’s the {name}’s knee, and the {loser} has nothing.",
+  ])
+}

@@ -35,6 +35,8 @@ pub fn of_seed(seed: Int) -> Text {
     {through_camera(show, scene)}
     {scoreboard.panel(show)}
     {titles.captions(show, commentary.write(rng, show))}
+    {titles.banner(show, seed)}
+    {titles.wipes(show)}
     </g>
     </svg>
 

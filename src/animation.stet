@@ -43,6 +43,7 @@ table Property | opening: Str {
   opacity      | `animate attributeName="opacity"`
   translate    | `animateTransform attributeName="transform" type="translate"`
   step         | `animateTransform attributeName="transform" type="translate" calcMode="discrete"`
+  dash         | `animate attributeName="stroke-dashoffset"`
   rotate       | `animateTransform attributeName="transform" type="rotate"`
   scale        | `animateTransform attributeName="transform" type="scale"`
 }
@@ -102,6 +103,13 @@ pub fn faded(opacities: [F64], inner: Html) -> Html {
   frames = opacities.map(opacity => List.filled(1, opacity))
   change = animate(:opacity, frames, 0.004, values => numbers(values, 2))
   "<g opacity='{short(opacities[0], 2)}'>{change}{inner}</g>"
+}
+
+// Shows this much of each line, from its start. The lines need a `pathLength` of 1.
+pub fn traced(parts: [F64], lines: Html) -> Html {
+  frames = parts.map(part => List.filled(1, 1.0 - part))
+  change = animate(:dash, frames, 0.004, values => numbers(values, 3))
+  "<g stroke-dasharray='1 2' stroke-dashoffset='{numbers(frames[0], 3)}'>{change}{lines}</g>"
 }
 
 // A path whose points move. `write` must use the same commands whatever the points are.

@@ -82,6 +82,13 @@ pub data Camera { center: Point, zoom: F64 }
 
 pub const wide = Camera { center: Point { x: drape.bed_center, y: 345.0 }, zoom: 1.0 }
 
+pub fn Camera.on_screen(self, point: Point) -> Point {
+  Point(
+    wide.center.x + (point.x - @center.x) * @zoom,
+    wide.center.y + (point.y - @center.y) * @zoom,
+  )
+}
+
 // The camera closes in on whatever the commentator is about to draw on.
 pub fn Broadcast.camera(self, frame: Frame) -> Camera {
   act = @acts[frame.act]

@@ -4,6 +4,7 @@ import random
 import ./animation
 import ./art/cloth
 import ./art/cues
+import ./art/pen
 import ./art/scoreboard
 import ./art/sleepers
 import ./art/titles
@@ -24,6 +25,7 @@ pub fn of_seed(seed: Int) -> Text {
     cloth.draw(show),
     sleepers.over_blanket(show),
     cues.draw(show),
+    pen.draw(show),
   ])
 
   svg: Html = """
@@ -46,11 +48,8 @@ pub fn of_seed(seed: Int) -> Text {
 
 fn through_camera(show: Broadcast, scene: Html) -> Html {
   cameras = show.frames.map(frame => show.camera(frame))
-  screen = broadcast.wide.center
   animation.moved(
-    cameras.map(camera => {
-      Point(screen.x - camera.center.x * camera.zoom, screen.y - camera.center.y * camera.zoom)
-    }),
+    cameras.map(camera => camera.on_screen(Point(0.0, 0.0))),
     animation.scaled(cameras.map(camera => Point(camera.zoom, camera.zoom)), scene),
   )
 }

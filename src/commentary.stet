@@ -99,8 +99,7 @@ fn Commentator.call_strike(edit self, play: Play) {
 
 fn Commentator.call_creep(edit self, show: Broadcast, act: Act) {
   who = night.berth_of(show.night.guests, :magistrate)
-  is_gaining = act.play.after.cloth.held(who) > act.play.before.cloth.held(who)
-    or act.play.after.cloth.leaves_out(who)
+  is_gaining = act.play.before.cloth.leaves_out(who)
   @say(
     act.creep_start() + 0.4,
     who,

@@ -7,7 +7,7 @@ pub data Form { habit: Str, enduring: [Str; 2], rolling: Str }
 pub fn form(guest: Guest) -> Form {
   match guest {
     :tinker => Form {
-      habit: "sleeps in the stock",
+      habit: "trusts nobody with the saucepan",
       enduring: [
         "The tinker has slept in ditches. He is remembering them fondly.",
         "That faint rattle you can hear is the saucepan.",

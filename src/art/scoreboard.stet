@@ -41,7 +41,7 @@ fn nameplate(show: Broadcast, who: Berth) -> Html {
     <g transform='translate({drape.crown_x(blanket.sprawled, who).round()} 75)' fill='#15122b'>
     <rect x='-72' y='-13' width='144' height='26' rx='4'/>
     <rect x='40' y='-13' width='32' height='26' rx='4' fill='{wardrobe.look(guest).color}'/>
-    <text x='-16' y='5' fill='#fff' font-size='14' font-weight='bold' text-anchor='middle'>{guest.name.upper_ascii()}</text>
+    <text x='-16' y='5' fill='#fff' font-size='13' font-weight='bold' text-anchor='middle'>{guest.name.upper_ascii()}</text>
     {figure(show, who, 56, 7)}</g>
     """
 }

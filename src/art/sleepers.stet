@@ -1,5 +1,6 @@
 // The six sleepers, in two layers that go under and over the blanket.
 import markup
+import math { tau }
 import ../animation { moved }
 import ../blanket { Berth }
 import ../broadcast { Broadcast }
@@ -8,7 +9,7 @@ import ../drape
 import ./body
 import ./head
 
-pub const head_y = 178.0
+const head_y = 178.0
 
 pub fn under_blanket(show: Broadcast) -> Html {
   inked(
@@ -19,8 +20,16 @@ pub fn under_blanket(show: Broadcast) -> Html {
 pub fn over_blanket(show: Broadcast) -> Html {
   inked(blanket.berths.map(who => {
     face = head.draw(show.night.guests[who], who, show.frames.map(frame => frame.figures[who]))
-    placed(show, who, "{body.busy_limbs(show, who)}<g transform='translate(0 {head_y})'>{face}</g>")
+    placed(show, who, "{body.busy_limbs(show, who)}{moved(nodding(show, who), face)}")
   }))
+}
+
+// Each head rises and falls at its own pace. A loop holds a whole number of breaths.
+fn nodding(show: Broadcast, who: Berth) -> List<Point> {
+  breaths = F64(18 + who * 5 % 7)
+  List.filled_by(show.frames.size, at => {
+    Point(0.0, head_y + 1.8 * (tau * breaths * F64(at) / F64(show.frames.size - 1)).sin())
+  })
 }
 
 fn inked(parts: [Html]) -> Html {

@@ -27,7 +27,9 @@ pub fn draw(show: Broadcast) -> Html {
 
 fn ink(show: Broadcast, stroke: Stroke) -> Html {
   times = show.frames.map(frame => {
-    if frame.act == stroke.act and frame.feed == stroke.feed { frame.time } else { 0.0 }
+    // Once it has faded, the line is undrawn again, so that the loop ends as it began.
+    is_current = frame.act == stroke.act and frame.feed == stroke.feed
+    if is_current and frame.time < stroke.end + 0.2 { frame.time } else { 0.0 }
   })
 
   // The dark edge keeps the yellow clear of the blanket's own yellows.

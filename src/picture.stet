@@ -30,7 +30,7 @@ pub fn of_seed(seed: Int) -> Text {
 
   svg: Html = """
     <svg xmlns='http://www.w3.org/2000/svg' viewBox='0 0 1280 800'
-     font-family='Helvetica Neue, Arial, Liberation Sans, sans-serif'>
+     font-family='Helvetica Neue, Arial, Liberation Sans, sans-serif' text-rendering='geometricPrecision'>
     <title>Six Sleepers, One Blanket: final no. {seed}</title>
     <clipPath id='screen'><path d='M0 0H1280V800H0z'/></clipPath>
     <g clip-path='url(#screen)'>

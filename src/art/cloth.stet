@@ -106,7 +106,7 @@ pub fn draw(show: Broadcast) -> Html {
   for stripe in 1..stripe_count {
     band = animation.path(
       shapes.map(each => each.seams[stripe]),
-      points => animation.double_spline(points) + "v70h300V{2.0 * top}z",
+      points => animation.double_spline(points) + "v70h400V{2.0 * top}z",
     )
     stripes.push("<g fill='{stripe_color(stripe)}'>{band}</g>")
   }

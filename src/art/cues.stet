@@ -103,7 +103,8 @@ fn feather(show: Broadcast, act: Size, who: Berth) -> Html {
   })
 
   quill: Html = """
-    <g stroke='#2b1d24' stroke-width='2'><path d='M-28 4Q-8-22 38-12Q32-4 24-1l-8-2 3 6Q-6 20-28 4z' fill='#fff'/>
+    <path d='M-40 8L-28 4Q-8-22 38-12Q6 24-28 4' fill='#fff' stroke='#fff' stroke-width='9'/>
+    <g stroke='#2b1d24' stroke-width='2'><path d='M-28 4Q-8-22 38-12Q32-4 24-1l-8-2 3 6Q-6 20-28 4z' fill='#c9752e'/>
     <path d='M-40 8Q-8 0 28-10' fill='none'/></g>
     """
   faded(

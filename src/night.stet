@@ -27,7 +27,7 @@ fn attempt(edit rng: random.Rng) -> Night? {
   guests = cast.draw(edit rng)
   bare_side = Side.all[rng.below(2)]
   var played = try contest(edit rng, guests, plays.opening(bare_side))
-  if not is_varied(played) { return none }
+  if not is_varied(played) or is_upstaged(played) { return none }
 
   creep_play = try played.find_last_where(play => {
     creeping_hem(play, berth_of(guests, :magistrate)) is not none
@@ -93,6 +93,13 @@ fn is_varied(played: [Play]) -> Bool {
   played.count(play => play.move is :roll) >= 3
     and played.any(play => play.move is :elbow)
     and played.any(play => play.move is :cold_foot)
+}
+
+// Whether some earlier play won as much cloth as the heave does.
+fn is_upstaged(played: [Play]) -> Bool {
+  heave = played[played.size - 1]
+  record = heave.after.cloth.held(heave.actor)
+  played.any(play => blanket.berths.any(who => play.before.cloth.held(who) >= record))
 }
 
 pub fn berth_of(guests: [Guest], guest: Guest) -> Berth {

@@ -84,3 +84,12 @@ test "the less patient of two cold sleepers acts first" {
   expect crack(bed, guests, [0; 6])?.actor == 5
   expect crack(bed, guests, [0, 0, 0, 0, 3, 0])?.actor == 4
 }
+
+test "only the heave wins 60 inches" {
+  for_many_nights(night => {
+    for play in night.plays {
+      expect blanket.berths.any(who => play.after.cloth.possession(who) >= 60)
+        == (play.move is :heave)
+    }
+  })
+}

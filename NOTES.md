@@ -12,3 +12,12 @@
 5. Nobody turns over without a cause that you can see.
 6. The loop has no seam: it ends as it began, and its last turn provokes its first.
 7. Every seed gives a whole final, and the same seed always gives the same one.
+
+## Other rules
+- Someone is left out when no more than half of their berth is covered.
+- Of those left out, the one with the least patience left acts first. If the hem is out of their reach, they strike their neighbor instead.
+- Someone who has just turned may also lash out. Whether it's an elbow or a cold foot is their habit.
+- A night has seven to nine plays up to the heave, among them at least three rolls, an elbow and a cold foot.
+- The heave comes from one edge of the bed, and wins 60 inches. No earlier play wins as much.
+- Everyone fits by lying as spoons, which takes less cloth for each.
+- The loop opens just after the knee, so a viewer that can't animate shows five covered and one cold.

@@ -1,5 +1,4 @@
 // The director: which moment of the night is on screen in each frame of the loop.
-import arrays
 import ./animation { frames_per_second }
 import ./blanket { Berth, Blanket }
 import ./curves { Point, mix, pulse, ramp }
@@ -64,7 +63,8 @@ fn Shot.times(self) -> List<F64> {
 
 fn shoot(acts: [Act], at: Size, time: F64, feed: Feed = :live) -> Frame {
   act = acts[at]
-  figures = arrays.map(blanket.berths, who => act.figure(who, time))
+  var figures = [act.figure(0, time); 6]
+  for who in 1..6 { figures[who] = act.figure(who, time) }
   Frame { feed, act: at, time, cloth: act.cloth(time), figures, breath: act.breath(time) }
 }
 

@@ -1,5 +1,3 @@
-import arrays
-
 const ordinary = [Body { radius: 55.0 }; 6]
 
 type Pull = Int where 0 <= it <= 60 * blanket.inch
@@ -19,7 +17,8 @@ fn expect_true_inches(marks: [Spot]) {
 }
 
 test "every inch is an inch long, however the cloth is wound" (length: Pull, girths: [u8; 6]) {
-  bodies = arrays.map(girths, girth => Body { radius: 30.0 + F64(girth % 41) })
+  var bodies = ordinary
+  for who, girth in girths { bodies[who].radius = 30.0 + F64(girth % 41) }
   expect_true_inches(slice(rolled(length), bodies))
 }
 

@@ -1,6 +1,5 @@
 // The blanket from overhead. It's drawn through a slice at each of several rows, from chin to
 // ankle.
-import arrays
 import markup
 import ../animation
 import ../blanket { Side }
@@ -37,10 +36,13 @@ pub fn stripe_color(stripe: Size) -> Str {
 }
 
 pub fn bodies(frame: Frame, row: Size) -> [Body; 6] {
-  arrays.map(frame.figures, figure => Body {
-    radius: radii[row] * figure.breadth() * (1.0 + 0.08 * frame.breath),
-    tent: tent[row] * figure.knee,
-  })
+  var sections = [Body { radius: radii[row] }; 6]
+  for who, figure in frame.figures {
+    sections[who].radius *= figure.breadth() * (1.0 + 0.08 * frame.breath)
+    sections[who].tent = tent[row] * figure.knee
+  }
+
+  sections
 }
 
 // Where a hem is, at the level of the shoulders.

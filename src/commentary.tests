@@ -30,6 +30,53 @@ test "every caption comes up in order, fits the screen, and stays long enough to
   }
 }
 
+const non_digits = ascii_set_where(c => not c.is_digit())
+
+// Every number that's in the words, however the line is phrased.
+fn Caption.numbers(self) -> List<Int> {
+  @words.split_in(non_digits).filter_map(run => run.to_int())
+}
+
+test "a caption's number is its sleeper's figure once the play has landed" (seed: Int) {
+  (show, captions) = final_of(seed)
+  for caption in captions {
+    // A figure that was spelled out would get past this test.
+    expect caption.numbers().is_empty()
+      == not (caption.words.contains(" inch") or caption.words.contains(" percent"))
+
+    landed = show.frame_at(caption.act, show.acts[caption.act].landing())
+    for number in caption.numbers() {
+      who = caption.subject else panic("credited to nobody: {caption.words}")
+      expect caption.words.contains(show.night.guests[who].name)
+      expect number == landed.cloth.possession(who)
+    }
+  }
+}
+
+test "no play before the heave is called at as many inches" (seed: Int) {
+  (show, captions) = final_of(seed)
+  heave = show.night.plays.find_where(play => play.move is :heave) else panic("there's a heave")
+  called = captions.filter(caption => caption.act == heave).flat_map(caption => caption.numbers())
+  expect called == [60]
+  for caption in captions {
+    if caption.act < heave { expect caption.numbers().all(number => number < 60) }
+  }
+}
+
+test "at least a third of rolls are called with their inches" {
+  set_time_limit(120s)
+  var rolls = 0, with_inches = 0
+  for seed in 0..40 {
+    (show, captions) = final_of(seed)
+    rolls += show.night.plays.count(play => play.move is :roll)
+    with_inches += captions.count(caption => {
+      show.night.plays[caption.act].move is :roll and not caption.numbers().is_empty()
+    })
+  }
+
+  expect 3 * with_inches >= rolls
+}
+
 // The first sentence of the caption that's up this many seconds into the loop.
 fn call_at(seed: Int, second: Int) -> Text {
   (show, captions) = final_of(seed)

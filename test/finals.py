@@ -8,7 +8,7 @@ import subprocess
 import xml.etree.ElementTree as xml
 
 PROGRAM = os.environ["PROGRAM"]
-SEEDS = [*range(12), -1, 2**63 - 1, -(2**63)]
+SEEDS = [*range(12), 20, 167, -1, 2**63 - 1, -(2**63)]
 
 
 def numbers(text):
@@ -48,18 +48,43 @@ def check_cloth(svg):
         assert 98 < inches <= 100, inches
 
 
+def figure_at(figure, moment):
+    times, offsets = figure
+    return -numbers(offsets[bisect.bisect(times, moment) - 1])[1] / 30
+
+
 def check_possession(svg):
     # The first six figures are on the nameplates, and the bar repeats them.
     figures = [keyframes(each) for each in svg.findall(".//*[@calcMode='discrete']")]
     assert len(figures) == 12 and figures[:6] == figures[6:]
     history = []
     for moment in sorted({time for times, _ in figures for time in times}):
-        offsets = [values[bisect.bisect(times, moment) - 1] for times, values in figures[:6]]
-        history.append([-numbers(offset)[1] / 30 for offset in offsets])
+        history.append([figure_at(figure, moment) for figure in figures[:6]])
     assert all(sum(shares) == 100 for shares in history)
     assert sorted(history[0]) == [0, 20, 20, 20, 20, 20], "it opens with one left out"
     assert any(max(shares) == 60 for shares in history), "somebody wins"
     assert any(min(shares) == 16 for shares in history), "everyone fits"
+
+
+def check_calls(svg):
+    nameplates = {
+        plate.findtext("{*}text"): keyframes(plate.find(".//*[@calcMode='discrete']"))
+        for plate in svg.findall(".//*[@x='-72']/..")
+    }
+    calls = []
+    for caption in svg.findall(".//*[@font-style='italic']/.."):
+        name = caption.findtext(".//{*}tspan").removeprefix("THE ")
+        words = caption.findtext("*[@font-style='italic']")
+        times, opacities = keyframes(caption.find("*[@keyTimes]"))
+
+        # The play has landed by the time that its caption starts to fade.
+        landed = max(time for time, opacity in zip(times, opacities) if opacity == "1")
+        for number in map(int, re.findall(r"\d+", words)):
+            shown = figure_at(nameplates[name], landed)
+            assert number == shown, f"the nameplate shows {shown:g} under: {words}"
+            calls.append(number)
+    *rolls, heave = calls
+    assert heave == 60 and all(roll < heave for roll in rolls), calls
 
 
 def run(*arguments):
@@ -75,6 +100,7 @@ for seed in SEEDS:
     check_loop(svg)
     check_cloth(svg)
     check_possession(svg)
+    check_calls(svg)
     contests.add(svg.find(".//*[@id='blanket']/*").get("values"))
 assert len(contests) == len(SEEDS), "two seeds move the blanket in the same way"
 

@@ -1,8 +1,7 @@
 # Notes
 
 ## Open questions
-- The spec has both "a slow replay of the decisive roll" and "play slows for the decisive heave". They're taken to be one move, which slows as it happens and is then replayed.
-- The spec leaves the cast open, but names a tinker and a magistrate. Both are in every bed.
+None.
 
 ## Rules that must always hold
 1. The blanket never gains or loses cloth.
@@ -12,12 +11,17 @@
 5. Nobody turns over without a cause that you can see.
 6. The loop has no seam: it ends as it began, and its last turn provokes its first.
 7. Every seed gives a whole final, and the same seed always gives the same one.
+8. Any inches or percentage that a caption credits to a sleeper is the figure that the scoreboard shows for them when that play has landed. It's their whole figure, and not its rise.
+9. No play before the heave is called at as many inches as the heave.
 
 ## Other rules
+- The spec's "decisive roll" and "decisive heave" are one move, which slows as it happens and is then replayed.
+- The tinker and the magistrate are in every bed.
 - Someone is left out when no more than half of their berth is covered.
 - Of those left out, the one with the least patience left acts first. If the hem is out of their reach, they strike their neighbor instead.
 - Someone who has just turned may also lash out. Whether it's an elbow or a cold foot is their habit.
 - A night has seven to nine plays up to the heave, among them at least three rolls, an elbow and a cold foot.
 - The heave comes from one edge of the bed, and wins 60 inches. No earlier play wins as much.
+- Rolls are often called with their inches. The commentator repeats a line only when he has used all that he has for that moment.
 - Everyone fits by lying as spoons, which takes less cloth for each.
 - The loop opens just after the knee, so a viewer that can't animate shows five covered and one cold.

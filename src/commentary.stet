@@ -64,7 +64,7 @@ fn Commentator.call_roll(edit self, show: Broadcast, act: Act) {
   @say(
     act.lead,
     who,
-    ["{notes.rolling}", "Over goes the {name}, for {act.play.length / blanket.inch} inches."],
+    ["{notes.rolling}", "Over goes the {name}, for {act.play.score()} inches."],
     casualties(act.play.newly_bared().map(berth => @names[berth]), @act),
   )
 }
@@ -113,7 +113,7 @@ fn Commentator.call_creep(edit self, show: Broadcast, act: Act) {
 
 fn Commentator.call_heave(edit self, act: Act) {
   who = act.play.actor
-  (name, inches) = (@names[who], act.play.after.cloth.possession(who))
+  (name, inches) = (@names[who], act.play.score())
   @say(0.0, who, [
     "The {name} has gone very quiet. I think this may be it.",
     "Something has changed in the {name}. Even the mice have stopped.",

@@ -51,6 +51,9 @@ pub fn Play.newly_bared(self) -> List<Berth> {
   @after.left_out().filter(berth => not @before.cloth.leaves_out(berth))
 }
 
+// The actor's possession figure once the play has landed.
+pub fn Play.score(self) -> Int { @after.cloth.possession(@actor) }
+
 // Everyone is on their back, and the sleeper at one edge has nothing.
 pub fn opening(bare_side: Side) -> Bed {
   Bed {

@@ -22,6 +22,6 @@ None.
 - Someone who has just turned may also lash out. Whether it's an elbow or a cold foot is their habit.
 - A night has seven to nine plays up to the heave, among them at least three rolls, an elbow and a cold foot.
 - The heave comes from one edge of the bed, and wins 60 inches. No earlier play wins as much.
-- Rolls are often called with their inches. The commentator repeats a line only when he has used all that he has for that moment.
+- Rolls are often called with their inches, and no two rolls in a night get the same call.
 - Everyone fits by lying as spoons, which takes less cloth for each.
 - The loop opens just after the knee, so a viewer that can't animate shows five covered and one cold.

@@ -40,7 +40,8 @@ These are about the model of the blanket that every frame is drawn from.
   The program plays nights until one has them all, and nothing proves that this search ends.
 - Any inches or percentage in a caption is that sleeper's figure on the scoreboard once the play has
   landed, and no play before the heave is called at as many inches as the heave.
-- Captions stay up long enough to read, and the pen stays in the picture.
+- Captions stay up long enough to read, no two rolls get the same call, and the pen stays in the
+  picture.
 
 ## Where things are
 

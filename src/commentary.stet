@@ -61,12 +61,17 @@ fn Commentator.call_roll(edit self, show: Broadcast, act: Act) {
   }
 
   @say(start, who, notes.enduring.map(line => "{line}"))
-  @say(
-    act.lead,
-    who,
-    ["{notes.rolling}", "Over goes the {name}, for {act.play.score()} inches."],
-    casualties(act.play.newly_bared().map(berth => @names[berth]), @act),
-  )
+
+  // A sleeper always rolls to the same figure, so two rolls use up their first two lines.
+  inches = act.play.score()
+  earlier_rolls = show.night.plays[..@act].count(play => play.move is :roll and play.actor == who)
+  lines: List<Text> = if earlier_rolls < 2 {
+    ["{notes.rolling}", "Over goes the {name}, for {inches} inches."]
+  } else {
+    ["The {name} yet again, for {inches} inches.", "There is no stopping the {name}."]
+  }
+
+  @say(act.lead, who, lines, casualties(act.play.newly_bared().map(berth => @names[berth]), @act))
 }
 
 fn casualties(names: [Text], act: Size) -> Text {

@@ -67,22 +67,42 @@ test "at least a third of rolls are called with their inches" {
   set_time_limit(120s)
   var rolls = 0, with_inches = 0
   for seed in 0..40 {
-    (show, captions) = final_of(seed)
-    rolls += show.night.plays.count(play => play.move is :roll)
-    with_inches += captions.count(caption => {
-      show.night.plays[caption.act].move is :roll and not caption.numbers().is_empty()
-    })
+    calls = roll_calls(seed)
+    rolls += calls.size
+    with_inches += calls.count(call => call.contains(" inches"))
   }
 
   expect 3 * with_inches >= rolls
 }
 
-// The first sentence of the caption that's up this many seconds into the loop.
+fn Caption.first_sentence(self) -> Text { @words.cut('.').0 }
+
+fn roll_calls(seed: Int) -> List<Text> {
+  (show, captions) = final_of(seed)
+  captions
+    .filter(caption => {
+      act = show.acts[caption.act]
+      act.play.move is :roll and caption.time == act.lead
+    })
+    .map(caption => caption.first_sentence())
+}
+
+test "no two rolls get the same call" (seed: Int) {
+  calls = roll_calls(seed)
+  expect calls.size >= 3 and Set.of(calls).size == calls.size
+}
+
+test "a sleeper's third roll gets a new call" {
+  calls = roll_calls(each(33, 46, 88))
+  expect Set.of(calls).size == calls.size
+}
+
+// How the caption begins that's up this many seconds into the loop.
 fn call_at(seed: Int, second: Int) -> Text {
   (show, captions) = final_of(seed)
   frame = show.frames[second * frames_per_second]
   caption = captions.last_where(each => each.is_due(frame)) else panic("a caption is always up")
-  caption.words.cut('.').0
+  caption.first_sentence()
 }
 
 test call_at {

@@ -28,6 +28,8 @@ These are about the model of the blanket that every frame is drawn from.
 - While the sleepers lie sprawled, one at an edge of the bed is at least half bare.
 - A roll or a heave is only allowed to someone who is left out, and only if it bares someone who
   wasn't.
+- A heave leaves its sleeper with a figure of 60, and an ordinary roll leaves the roller with less.
+  That the captions say so is only tested.
 
 ## What's only tested
 

@@ -103,11 +103,16 @@ fn wind_up(bed: Bed, guests: [Guest], move: Move, actor: Berth, wound: Int) -> P
 }
 
 pub fn roll(bed: Bed, guests: [Guest], actor: Berth) -> Play? {
+  // No ordinary roll matches the heave.
+  claim if result is some(play) { play.score() < 60 }
+
   wind_up(bed, guests, :roll, actor, guests[actor].winds * inch)
 }
 
 // The decisive roll, which winds up half the blanket. It takes the room at the edge of the bed.
 pub fn heave(bed: Bed, guests: [Guest], actor: Berth) -> Play? {
+  claim if result is some(play) { play.score() == 60 }
+
   if actor is not 0 | 5 { return none }
   wind_up(bed, guests, :heave, actor, blanket.width / 2)
 }

@@ -128,9 +128,29 @@ fn Blanket.held_by_first(self, count: Int) -> Int {
 }
 
 // The cloth that lies on a sleeper or is wound round them.
-pub fn Blanket.held(self, berth: Berth) -> Int { @held_by_first(berth + 1) - @held_by_first(berth) }
+pub fn Blanket.held(self, berth: Berth) -> Int {
+  claim result
+    == covering(self, berth)
+      + (if @spool(:left) == berth { @left.wound } else { 0 })
+      + (if @spool(:right) == berth { @right.wound } else { 0 })
 
-pub fn Blanket.leaves_out(self, berth: Berth) -> Bool { @held(berth) * 2 <= @pitch }
+  @held_by_first(berth + 1) - @held_by_first(berth)
+}
+
+// How much of a berth lies between the two hems.
+spec fn covering(cloth: Blanket, berth: Berth) -> Int {
+  from = max(berth * cloth.pitch, cloth.left.inset)
+  to = min((berth + 1) * cloth.pitch, 6 * cloth.pitch - cloth.right.inset)
+  max(to - from, 0)
+}
+
+pub fn Blanket.leaves_out(self, berth: Berth) -> Bool {
+  // No more than half of their berth is covered, and nothing is wound round them.
+  claim result
+    == (2 * covering(self, berth) <= @pitch and @spool(:left) != berth and @spool(:right) != berth)
+
+  @held(berth) * 2 <= @pitch
+}
 
 // A sleeper's share in whole inches, which are also percentages. Rounding the boundaries, and not
 // the shares, keeps the total exact.
@@ -154,4 +174,27 @@ pub proof fn possession_adds_up(cloth: Blanket) {
 pub proof fn somebody_is_left_out(cloth: Blanket) {
   require cloth.pitch == sprawled
   claim cloth.leaves_out(0) or cloth.leaves_out(5)
+}
+
+// A blanket that's pushed to one edge of the bed covers five from side to side.
+pub proof fn five_can_be_covered(berth: Berth) {
+  claim flat(sprawled, 0).possession(berth) == if berth == 5 { 0 } else { 20 }
+  claim flat(sprawled, sprawled).possession(berth) == if berth == 0 { 0 } else { 20 }
+}
+
+pub proof fn spoons_all_fit(cloth: Blanket, berth: Berth) {
+  require cloth.pitch == spooned
+  claim covering(cloth, berth) == spooned and not cloth.leaves_out(berth)
+}
+
+// Frames are drawn from the pull so far, so a play that's allowed can always be shown.
+pub proof fn part_of_a_pull_is_allowed(
+  cloth: Blanket,
+  toward: Side,
+  length: Length,
+  part: Length,
+  roller: Berth?,
+) {
+  require part <= length, cloth.pulled(toward, length, roller) is not none
+  claim cloth.pulled(toward, part, roller) is not none
 }

@@ -26,8 +26,9 @@ These are about the model of the blanket that every frame is drawn from.
 - The six possession figures add up to 100. None is negative, and each is within an inch of the
   model's share for that sleeper.
 - While the sleepers lie sprawled, one at an edge of the bed is at least half bare.
-- A roll or a heave is only allowed to someone who is left out, and only if it bares someone who
-  wasn't.
+- A roll or a heave is allowed exactly when the hem is loose and within reach, and taking it would
+  unwind whoever has the other end. A heave also has to come from an edge of the bed. The roller
+  was left out, ends up wound in the blanket, and bares someone else who wasn't.
 - A heave leaves its sleeper with a figure of 60, and an ordinary roll leaves the roller with less.
   That the captions say so is only tested.
 

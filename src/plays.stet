@@ -85,8 +85,14 @@ fn Bed.add_tugs(self, guests: [Guest], toward: Side, cloth: Blanket, edit turns:
 // Someone who is left out takes hold of the hem, and rolls outward until `wound` is round them.
 // Returns none if they can't get at the hem, or if the roll would cost nobody their cover.
 fn wind_up(bed: Bed, guests: [Guest], move: Move, actor: Berth, wound: Int) -> Play? {
+  proved require 20 * inch <= wound <= 50 * inch
+  claim (result is not none) == can_wind(bed.cloth, actor, wound)
   claim if result is some(play) {
-    bed.cloth.leaves_out(actor) and not play.newly_bared().is_empty()
+    play.move == move
+      and play.actor == actor
+      and play.before == bed
+      and wins_cover(actor, play.toward, bed.cloth, play.after.cloth)
+      and play.after.cloth.held(actor) == wound + 10 * inch
   }
 
   toward = blanket.nearer_side(actor)
@@ -102,7 +108,29 @@ fn wind_up(bed: Bed, guests: [Guest], move: Move, actor: Berth, wound: Int) -> P
   if play.newly_bared().is_empty() { none } else { play }
 }
 
+// When a sleeper can wind up this much: the hem on their side of the bed is loose, hasn't passed
+// them and is within 30 inches, and taking it would leave nothing round whoever has the other end.
+spec fn can_wind(cloth: Blanket, actor: Berth, wound: Int) -> Bool {
+  (near, far) = if actor < 3 { (cloth.left, cloth.right) } else { (cloth.right, cloth.left) }
+  gap = near.inset - (10 + 20 * min(actor, 5 - actor)) * inch
+  cloth.pitch == sprawled and near.wound == 0 and 0 <= gap <= 30 * inch and gap + wound >= far.wound
+}
+
+// The actor was left out, is now wound in the blanket, and has bared somebody else.
+spec fn wins_cover(actor: Berth, toward: Side, before: Blanket, after: Blanket) -> Bool {
+  before.leaves_out(actor) and after.spool(toward) == actor and any other in 0..6 {
+    other != actor and after.leaves_out(other) and not before.leaves_out(other)
+  }
+}
+
 pub fn roll(bed: Bed, guests: [Guest], actor: Berth) -> Play? {
+  claim (result is not none) == can_wind(bed.cloth, actor, guests[actor].winds * inch)
+  claim if result is some(play) {
+    play.move is :roll and play.actor == actor and play.before == bed
+  }
+
+  claim if result is some(play) { wins_cover(actor, play.toward, bed.cloth, play.after.cloth) }
+
   // No ordinary roll matches the heave.
   claim if result is some(play) { play.score() < 60 }
 
@@ -111,6 +139,12 @@ pub fn roll(bed: Bed, guests: [Guest], actor: Berth) -> Play? {
 
 // The decisive roll, which winds up half the blanket. It takes the room at the edge of the bed.
 pub fn heave(bed: Bed, guests: [Guest], actor: Berth) -> Play? {
+  claim (result is not none) == (actor is 0 | 5 and can_wind(bed.cloth, actor, 50 * inch))
+  claim if result is some(play) {
+    play.move is :heave and play.actor == actor and play.before == bed
+  }
+
+  claim if result is some(play) { wins_cover(actor, play.toward, bed.cloth, play.after.cloth) }
   claim if result is some(play) { play.score() == 60 }
 
   if actor is not 0 | 5 { return none }

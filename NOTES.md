@@ -23,5 +23,7 @@ None.
 - A night has seven to nine plays up to the heave, among them at least three rolls, an elbow and a cold foot.
 - The heave comes from one edge of the bed, and wins 60 inches. No earlier play wins as much.
 - Rolls are often called with their inches, and no two rolls in a night get the same call.
-- Everyone fits by lying as spoons, which takes less cloth for each.
+- Everyone fits by lying as spoons, which takes less cloth for each. The cold sleeper at the far
+  edge from the champion starts the squeeze, and the other four are bumped into it one by one.
+  Anyone who already faces the right way passes the bump on without turning.
 - The loop opens just after the knee, so a viewer that can't animate shows five covered and one cold.

@@ -42,3 +42,24 @@ test "the cause is on show before anyone turns" (seed: Int) {
     }
   }
 }
+
+// A cause that has passed by the time of its turn can't be seen to cause it.
+test "each turn's own cause is at work as it starts" {
+  for seed in 0..200 {
+    for act in acts_of(seed) {
+      for index, turn in act.play.turns {
+        (start, _) = act.turn_time(index)
+        expect act.figure(turn.who, start - 0.01).angle == act.figure(turn.who, 0.0).angle
+        expect match turn.cause {
+          :cold => act.figure(turn.who, start).chill == 1.0
+          :elbow(from) => act.figure(from, start).jab == 1.0
+          :foot(from) => act.figure(from, start).kick == 1.0
+          :bump(from) => act.play.turns.find_where(other => other.who == from) is some(earlier)
+            and 0.2 < start - act.turn_time(earlier).0 < 0.6
+          :tug => act.cloth(start + 0.3).held(turn.who) != act.cloth(start).held(turn.who)
+          :feather => act.figure(turn.who, start).tickle > 0.99
+        }
+      }
+    }
+  }
+}

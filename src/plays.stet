@@ -173,8 +173,9 @@ pub fn strike(bed: Bed, guests: [Guest], actor: Berth, toward: Side) -> Play? {
   Play { move, actor, toward, length, turns, before: bed, after: bed.changed(cloth, turns) }
 }
 
-// The three whom the heave left out haul the cloth back, which unwinds the champion. Then they
-// burrow inward for warmth, and bump the rest into a row of spoons that all face one way.
+// The three whom the heave left out haul the cloth back, which unwinds the champion. That leaves
+// only the outermost of them cold, who burrows inward for warmth, and bumps the rest into a row of
+// spoons that all face one way.
 pub fn huddle(decisive: Play, face: Side) -> Play {
   bed = decisive.after
   toward = decisive.toward.opposite()
@@ -186,7 +187,7 @@ pub fn huddle(decisive: Play, face: Side) -> Play {
   for step in 0..5 {
     who = actor - step * toward.sign
     quarters = (face.sign - bed.facing[who] + 1).floor_mod(4) - 1
-    cause: Cause = if bed.cloth.leaves_out(who) { :cold } else { :bump(who + toward.sign) }
+    cause: Cause = if who == actor { :cold } else { :bump(who + toward.sign) }
     turns.push(Turn { who, quarters, cause })
   }
 

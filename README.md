@@ -29,6 +29,9 @@ These are about the model of the blanket that every frame is drawn from.
 - A roll or a heave is allowed exactly when the hem is loose and within reach, and taking it would
   unwind whoever has the other end. A heave also has to come from an edge of the bed. The roller
   was left out, ends up wound in the blanket, and bares someone else who wasn't.
+- In every play, nobody changes position except by a turn, and every turn has a cause: their own
+  cold, a neighbor's elbow or foot, a bump from a neighbor who went before, the cloth that they're
+  wound in, or the feather. That the cause is on screen as they turn is only tested.
 - A heave leaves its sleeper with a figure of 60, and an ordinary roll leaves the roller with less.
   That the captions say so is only tested.
 
@@ -36,7 +39,8 @@ These are about the model of the blanket that every frame is drawn from.
 
 - The drawn cloth keeps its length, round spools and over the knee, and lies on those whom the
   figures credit with it.
-- Every turn has a cause next to it, and whoever starts a play is seen to do so before anyone turns.
+- Each turn's cause is at work as it starts, and whoever starts a play is seen to do so before
+  anyone turns.
 - Everyone fits just once, and the last play provokes the first.
 - In the finished SVG, everything on screen ends as it began, and the figures always add up to 100.
 - A seed gives the same final each time, with every kind of move, the ankle and the creeping hem.

@@ -24,17 +24,65 @@ pub type Move = roll | elbow | cold_foot | heave | huddle | knee
 
 // In a play, `actor` makes a move, and `length` of cloth travels `toward` one side. The turns are
 // in the order that they start.
-pub data Play {
+pub type Play {
+  pub readonly move: Move,
+  pub readonly actor: Berth,
+  pub readonly toward: Side,
+  pub readonly length: Length,
+  pub readonly turns: List<Turn>,
+  pub readonly before: Bed,
+  pub readonly after: Bed,
+}
+  // Nobody's position changes except by a turn, and every turn has a cause.
+  claim every who in 0..6 {
+    @after.facing[who] == @before.facing[who] or any turn in @turns { turn.who == who }
+  }
+  claim every at in 0..@turns.size {
+    has_cause(@turns, at, @move, @actor, @before.cloth, @after.cloth)
+  }
+  // Only someone who is left out rolls for the blanket, and the roll bares someone else.
+  claim if @move is :roll | :heave { wins_cover(@actor, @toward, @before.cloth, @after.cloth) }
+  // The heave comes from an edge of the bed, and leaves out the three who are furthest from it.
+  claim if @move is :heave {
+    (@actor, @toward) is (0, :left) | (5, :right)
+      and @after.cloth.held(@actor) == 60 * inch
+      and every who in 0..6 { @after.cloth.leaves_out(who) == ((who - @actor).abs() >= 3) }
+  }
+
+// Whether the cause that a turn gives for itself really is there, and next to the one who turns.
+spec fn has_cause(
+  turns: [Turn],
+  at: Int,
   move: Move,
   actor: Berth,
-  toward: Side,
-  length: Length,
-  turns: List<Turn>,
-  before: Bed,
-  after: Bed,
+  before: Blanket,
+  after: Blanket,
+) -> Bool {
+  Turn { who, cause, .. } = turns.get(at) else return false
+  match cause {
+    :cold => who == actor and before.leaves_out(who)
+    :elbow(from) => move is :elbow and from == actor and (who - from).abs() == 1
+    :foot(from) => move is :cold_foot and from == actor and (who - from).abs() == 1
+    :bump(from) => (who - from).abs() == 1 and any earlier in 0..at { turns[earlier].who == from }
+    :tug => (before.spool(:left) == who and after.left.wound != before.left.wound)
+      or (before.spool(:right) == who and after.right.wound != before.right.wound)
+    :feather => move is :knee and who == actor
+  }
+}
+
+// The actor was left out, is now wound in the blanket, and has bared somebody else.
+spec fn wins_cover(actor: Berth, toward: Side, before: Blanket, after: Blanket) -> Bool {
+  before.leaves_out(actor) and after.spool(toward) == actor and any other in 0..6 {
+    other != actor and after.leaves_out(other) and not before.leaves_out(other)
+  }
 }
 
 fn Bed.changed(self, cloth: Blanket, turns: [Turn]) -> Bed {
+  claim result.cloth == cloth
+  claim every who in 0..6 {
+    result.facing[who] == @facing[who] or any turn in turns { turn.who == who }
+  }
+
   var facing = @facing
   for turn in turns {
     facing[turn.who] = (facing[turn.who] + turn.quarters).floor_mod(4)
@@ -47,9 +95,11 @@ pub fn Bed.left_out(self) -> List<Berth> {
   blanket.berths.filter(berth => @cloth.leaves_out(berth))
 }
 
-pub fn Play.newly_bared(self) -> List<Berth> {
-  @after.left_out().filter(berth => not @before.cloth.leaves_out(berth))
+fn bared(before: Blanket, after: Blanket) -> List<Berth> {
+  blanket.berths.filter(berth => after.leaves_out(berth) and not before.leaves_out(berth))
 }
+
+pub fn Play.newly_bared(self) -> List<Berth> { bared(@before.cloth, @after.cloth) }
 
 // The actor's possession figure once the play has landed.
 pub fn Play.score(self) -> Int { @after.cloth.possession(@actor) }
@@ -74,6 +124,13 @@ fn Bed.turn(self, guests: [Guest], who: Berth, toward: Side, length: Int, cause:
 
 // Adds a turn for each spool that the moving cloth spins, unless they're turning already.
 fn Bed.add_tugs(self, guests: [Guest], toward: Side, cloth: Blanket, edit turns: List<Turn>) {
+  claim turns.size >= (old turns).size
+  claim every at in 0..(old turns).size { turns[at] == (old turns)[at] }
+  claim every at in (old turns).size..turns.size {
+    turns[at].cause is :tug
+      and (@cloth.spool(:left) == turns[at].who or @cloth.spool(:right) == turns[at].who)
+  }
+
   for side in Side.all {
     who = @cloth.spool(side) else continue
     if turns.any(turn => turn.who == who) { continue }
@@ -86,6 +143,7 @@ fn Bed.add_tugs(self, guests: [Guest], toward: Side, cloth: Blanket, edit turns:
 // Returns none if they can't get at the hem, or if the roll would cost nobody their cover.
 fn wind_up(bed: Bed, guests: [Guest], move: Move, actor: Berth, wound: Int) -> Play? {
   proved require 20 * inch <= wound <= 50 * inch
+  proved require move is :roll or (move is :heave and actor is 0 | 5 and wound == 50 * inch)
   claim (result is not none) == can_wind(bed.cloth, actor, wound)
   claim if result is some(play) {
     play.move == move
@@ -101,11 +159,11 @@ fn wind_up(bed: Bed, guests: [Guest], move: Move, actor: Berth, wound: Int) -> P
 
   length = gap + wound
   cloth = try bed.cloth.pulled(toward, length, roller: actor)
+  if bared(bed.cloth, cloth).is_empty() { return none }
+
   var turns: List<Turn> = [bed.turn(guests, actor, toward, wound, :cold)]
   bed.add_tugs(guests, toward, cloth, edit turns)
-
-  play = Play { move, actor, toward, length, turns, before: bed, after: bed.changed(cloth, turns) }
-  if play.newly_bared().is_empty() { none } else { play }
+  Play { move, actor, toward, length, turns, before: bed, after: bed.changed(cloth, turns) }
 }
 
 // When a sleeper can wind up this much: the hem on their side of the bed is loose, hasn't passed
@@ -114,13 +172,6 @@ spec fn can_wind(cloth: Blanket, actor: Berth, wound: Int) -> Bool {
   (near, far) = if actor < 3 { (cloth.left, cloth.right) } else { (cloth.right, cloth.left) }
   gap = near.inset - (10 + 20 * min(actor, 5 - actor)) * inch
   cloth.pitch == sprawled and near.wound == 0 and 0 <= gap <= 30 * inch and gap + wound >= far.wound
-}
-
-// The actor was left out, is now wound in the blanket, and has bared somebody else.
-spec fn wins_cover(actor: Berth, toward: Side, before: Blanket, after: Blanket) -> Bool {
-  before.leaves_out(actor) and after.spool(toward) == actor and any other in 0..6 {
-    other != actor and after.leaves_out(other) and not before.leaves_out(other)
-  }
 }
 
 pub fn roll(bed: Bed, guests: [Guest], actor: Berth) -> Play? {
@@ -177,6 +228,8 @@ pub fn strike(bed: Bed, guests: [Guest], actor: Berth, toward: Side) -> Play? {
 // only the outermost of them cold, who burrows inward for warmth, and bumps the rest into a row of
 // spoons that all face one way.
 pub fn huddle(decisive: Play, face: Side) -> Play {
+  require decisive.move is :heave
+
   bed = decisive.after
   toward = decisive.toward.opposite()
   actor = 5 - decisive.actor

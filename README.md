@@ -29,6 +29,8 @@ These are about the model of the blanket that every frame is drawn from.
 - A roll or a heave is allowed exactly when the hem is loose and within reach, and taking it would
   unwind whoever has the other end. A heave also has to come from an edge of the bed. The roller
   was left out, ends up wound in the blanket, and bares someone else who wasn't.
+- An elbow turns the next sleeper away from it, and a cold foot the next three. Either is allowed
+  exactly when none of those is left out and the cloth has room to move.
 - In every play, nobody changes position except by a turn, and every turn has a cause: their own
   cold, a neighbor's elbow or foot, a bump from a neighbor who went before, the cloth that they're
   wound in, or the feather. That the cause is on screen as they turn is only tested.

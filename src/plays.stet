@@ -202,9 +202,32 @@ pub fn heave(bed: Bed, guests: [Guest], actor: Berth) -> Play? {
   wind_up(bed, guests, :heave, actor, blanket.width / 2)
 }
 
+// Whether the actor has this many sleepers to one side, and none of those is left out.
+spec fn are_covered(cloth: Blanket, actor: Berth, toward: Side, count: Int) -> Bool {
+  every step in 1..=count {
+    Berth.of(actor + step * toward.sign) is some(who) and not cloth.leaves_out(who)
+  }
+}
+
 // An elbow turns a neighbor, and a cold foot sets off three in a row. They turn away from it, and
 // drag the cloth along. Returns none unless they're all under the blanket, and it has room to move.
 pub fn strike(bed: Bed, guests: [Guest], actor: Berth, toward: Side) -> Play? {
+  spec victims = if guests[actor].weapon is :elbow { 1 } else { 3 }
+  spec room = bed.cloth.pulled(toward, if victims == 1 { 10 * inch } else { 15 * inch })
+  claim (result is not none)
+    == (room is not none and are_covered(bed.cloth, actor, toward, victims))
+  claim if result is some(play) {
+    play.actor == actor
+      and play.before == bed
+      and play.after.cloth == room
+      and play.move == (if victims == 1 { Move.elbow } else { Move.cold_foot })
+      and play.turns.size >= victims
+      and every at in 0..victims {
+        play.turns[at].who == actor + (at + 1) * toward.sign
+          and play.turns[at].quarters * toward.sign > 0
+      }
+  }
+
   (move, count, drag, first_cause) = match guests[actor].weapon {
     :elbow => (Move.elbow, 1, elbow_drag, Cause.elbow(actor))
     :cold_foot => (Move.cold_foot, 3, flinch_drag, Cause.foot(actor))

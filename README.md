@@ -36,6 +36,9 @@ These are about the model of the blanket that every frame is drawn from.
   wound in, or the feather. That the cause is on screen as they turn is only tested.
 - A heave leaves its sleeper with a figure of 60, and an ordinary roll leaves the roller with less.
   That the captions say so is only tested.
+- In every night, each play starts from the bed that the one before it left, and the first from the
+  bed that the last left. The last is the knee, and it bares the sleeper who makes the first roll.
+- Everyone fits after the huddle, and somebody is left out after every other play.
 
 ## What's only tested
 
@@ -43,7 +46,6 @@ These are about the model of the blanket that every frame is drawn from.
   figures credit with it.
 - Each turn's cause is at work as it starts, and whoever starts a play is seen to do so before
   anyone turns.
-- Everyone fits just once, and the last play provokes the first.
 - In the finished SVG, everything on screen ends as it began, and the figures always add up to 100.
 - A seed gives the same final each time, with every kind of move, the ankle and the creeping hem.
   The program plays nights until one has them all, and nothing proves that this search ends.

@@ -1,16 +1,50 @@
 // Plays out one night from a seed. The sleepers' habits decide most of it.
 import random
-import ./blanket { Berth, Side, inch }
+import ./blanket { Berth, Blanket, Side, inch }
 import ./cast { Guest }
 import ./plays { Bed, Play }
 
-// The plays form a ring: the first starts from the bed that the last one leaves. They always end
-// with a heave, a huddle and a knee.
-pub data Night {
-  guests: List<Guest>,
-  plays: List<Play>,
-  ankle_play: Size,  // a play that begins with the tinker's ankle in the open
-  creep_play: Size,  // a play in which the hem creeps toward the magistrate's shoulder
+pub type Night {
+  pub readonly guests: List<Guest>,
+  pub readonly plays: List<Play>,
+  pub readonly ankle_play: Size,  // a play that begins with the tinker's ankle in the open
+  pub readonly creep_play: Size,  // a play in which the hem creeps toward the magistrate's shoulder
+}
+  // Seven to nine plays lead up to and include the heave. Then come the huddle and the knee.
+  claim 9 <= @plays.size <= 11 and every at, play in @plays {
+    match @plays.size - at {
+      3 => play.move is :heave
+      2 => play.move is :huddle
+      1 => play.move is :knee
+      else => play.move is :roll | :elbow | :cold_foot
+    }
+  }
+  // The plays form a ring: each starts from the bed that the one before it leaves.
+  claim is_unbroken(@plays) and @plays.last() is some(last) and @plays[0].before == last.after
+  // The last play provokes the first: the knee bares the sleeper who makes the first roll.
+  claim @plays.first() is some(first)
+    and @plays.last() is some(last)
+    and first.move is :roll
+    and not last.before.cloth.leaves_out(first.actor)
+    and last.after.cloth.leaves_out(first.actor)
+  // Everyone fits after the huddle, and somebody is left out after every other play.
+  claim every play in @plays {
+    if play.move is :huddle { all_fit(play.after.cloth) } else { someone_is_cold(play.after.cloth) }
+  }
+
+spec fn all_fit(cloth: Blanket) -> Bool {
+  every who in 0..6 { not cloth.leaves_out(who) }
+}
+
+spec fn someone_is_cold(cloth: Blanket) -> Bool { cloth.leaves_out(0) or cloth.leaves_out(5) }
+
+spec fn is_unbroken(played: [Play]) -> Bool {
+  every at in 1..played.size { played[at].before == played[at - 1].after }
+}
+
+// A play of the contest, which leaves everyone sprawled.
+spec fn is_contested(play: Play) -> Bool {
+  play.move is :roll | :elbow | :cold_foot | :heave and play.after.cloth.pitch == blanket.sprawled
 }
 
 // How often someone who has just turned lashes out, if there's anyone to hit.
@@ -38,6 +72,11 @@ fn attempt(edit rng: random.Rng) -> Night? {
   })
 
   truce = plays.huddle(played[played.size - 1], bare_side)
+  prove all_fit(truce.after.cloth)
+  prove every play in played { someone_is_cold(play.after.cloth) } by {
+    blanket.somebody_is_left_out(play.after.cloth)
+  }
+
   ticklish = rng.between(1, 2) + if bare_side is :left { 0 } else { 2 }
   played.push(truce)
   played.push(plays.knee(truce.after, ticklish, bare_side))
@@ -46,8 +85,24 @@ fn attempt(edit rng: random.Rng) -> Night? {
 
 // The plays up to and including the heave, or none if play stalls or drags on.
 fn contest(edit rng: random.Rng, guests: [Guest], opening: Bed) -> List<Play>? {
+  proved require guests.size == 6
+  proved require opening == plays.opening(:left) or opening == plays.opening(:right)
+  claim if result is some(played) {
+    7 <= played.size <= 9
+      and is_unbroken(played)
+      and played[0].before == opening
+      and played[0].move is :roll
+      and every at, play in played {
+        is_contested(play) and (play.move is :heave) == (at == played.size - 1)
+      }
+  }
+
   var played = List<Play>(), bed = opening, waited = [0; 6]
   while played.size < 9 {
+    invariant is_unbroken(played) and bed == (played.last()?.after else opening)
+    invariant if played.size > 0 { played[0].before == opening and played[0].move is :roll }
+    invariant every play in played { is_contested(play) and play.move is not :heave }
+
     retort = if played.last() is some(last) and rng.chance(chance_of_a_strike) {
       lash_out(edit rng, guests, last)
     } else {
@@ -70,6 +125,12 @@ fn contest(edit rng: random.Rng, guests: [Guest], opening: Bed) -> List<Play>? {
 
 // The last sleeper to turn flings out a limb, though nobody strikes straight back.
 fn lash_out(edit rng: random.Rng, guests: [Guest], last: Play) -> Play? {
+  claim if result is some(play) {
+    play.before == last.after
+      and play.move is :elbow | :cold_foot
+      and play.after.cloth.pitch == last.after.cloth.pitch
+  }
+
   restless = (try last.turns.last_where(turn => turn.cause is not :tug or last.move is :roll)).who
   toward = if last.move is :roll { Side.all[rng.below(2)] } else { last.toward }
   plays.strike(last.after, guests, restless, toward)
@@ -79,6 +140,18 @@ fn lash_out(edit rng: random.Rng, guests: [Guest], last: Play) -> Play? {
 // at the hem, and otherwise take it out on their neighbor. Each play that they've `waited` through
 // costs them a second of patience.
 fn crack(bed: Bed, guests: [Guest], waited: [Int; 6], may_heave: Bool = false) -> Play? {
+  claim if result is some(play) {
+    play.before == bed
+      and bed.cloth.leaves_out(play.actor)
+      and play.after.cloth.pitch == bed.cloth.pitch
+      and (play.move is :roll | :elbow | :cold_foot or (may_heave and play.move is :heave))
+  }
+
+  // Whoever is left out at the opening can always roll.
+  claim if not may_heave and (bed == plays.opening(:left) or bed == plays.opening(:right)) {
+    result is some(play) and play.move is :roll
+  }
+
   for who in bed.left_out().sorted_by(berth => guests[berth].patience - waited[berth]) {
     if may_heave and plays.heave(bed, guests, who) is some(play) { return play }
     if plays.roll(bed, guests, who) is some(play) { return play }

@@ -252,6 +252,9 @@ pub fn strike(bed: Bed, guests: [Guest], actor: Berth, toward: Side) -> Play? {
 // spoons that all face one way.
 pub fn huddle(decisive: Play, face: Side) -> Play {
   require decisive.move is :heave
+  claim result.move is :huddle and result.before == decisive.after
+  claim result.after.cloth.pitch == spooned
+  claim every who in 0..6 { result.after.facing[who] == face.sign.floor_mod(4) }
 
   bed = decisive.after
   toward = decisive.toward.opposite()
@@ -275,6 +278,11 @@ pub fn huddle(decisive: Play, face: Side) -> Play {
 // A feather tickles one of the spoons, whose knee comes up. It knocks the row apart in both
 // directions, and draws the blanket off the sleeper at the front.
 pub fn knee(bed: Bed, actor: Berth, face: Side) -> Play {
+  claim result.move is :knee and result.actor == actor and result.before == bed
+  claim if every who in 0..6 { bed.facing[who] == face.sign.floor_mod(4) } {
+    result.after == opening(face)
+  }
+
   turns = blanket.berths.sorted_by(who => (who - actor).abs()).map(who => {
     cause: Cause = if who == actor { :feather } else { :bump(who - (who - actor).sign()) }
     Turn { who, quarters: -face.sign, cause }

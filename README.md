@@ -39,6 +39,9 @@ These are about the model of the blanket that every frame is drawn from.
 - In every night, each play starts from the bed that the one before it left, and the first from the
   bed that the last left. The last is the knee, and it bares the sleeper who makes the first roll.
 - Everyone fits after the huddle, and somebody is left out after every other play.
+- A night has seven to nine plays up to the heave, with at least three rolls, an elbow and a cold
+  foot, and nobody holds 60 inches before the heave. The tinker has no cloth as the play that's
+  chosen for his ankle begins.
 
 ## What's only tested
 

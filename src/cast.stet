@@ -23,6 +23,8 @@ pub table Guest | full_name: Str    | patience: Int | winds: Int | weapon: Weapo
 
 // Six strangers, from left to right. The tinker and the magistrate always qualify.
 pub fn draw(edit rng: random.Rng) -> List<Guest> {
+  claim result.size == 6 and result.has(:tinker) and result.has(:magistrate)
+
   var guests = rng.sample(Guest.all.filter(guest => guest is not :tinker | :magistrate), 4)
   guests.push(:tinker)
   guests.push(:magistrate)

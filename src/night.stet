@@ -31,6 +31,25 @@ pub type Night {
   claim every play in @plays {
     if play.move is :huddle { all_fit(play.after.cloth) } else { someone_is_cold(play.after.cloth) }
   }
+  // The night has at least three rolls, an elbow and a cold foot.
+  claim @plays.count(play => play.move is :roll) >= 3
+    and (any play in @plays { play.move is :elbow })
+    and (any play in @plays { play.move is :cold_foot })
+  // Before the heave, nobody holds as much as its 60 inches.
+  claim every at in 0..@plays.size - 2 {
+    every who in 0..6 { @plays[at].before.cloth.held(who) < 60 * inch }
+  }
+  // The tinker has nothing at all when his ankle is circled.
+  claim @guests.size == 6
+    and @guests.find(:tinker) is some(tinker)
+    and @plays.get(@ankle_play) is some(play)
+    and play.move is :roll
+    and play.before.cloth.held(tinker) == 0
+  // A hem really does creep toward the magistrate.
+  claim @guests.size == 6
+    and @guests.find(:magistrate) is some(magistrate)
+    and @plays.get(@creep_play) is some(play)
+    and creeping_hem(play, magistrate) is not none
 
 spec fn all_fit(cloth: Blanket) -> Bool {
   every who in 0..6 { not cloth.leaves_out(who) }
@@ -170,6 +189,11 @@ fn is_varied(played: [Play]) -> Bool {
 
 // Whether some earlier play won as much cloth as the heave does.
 fn is_upstaged(played: [Play]) -> Bool {
+  proved require played.last() is some(last) and last.move is :heave
+  claim result or every play in played {
+    every who in 0..6 { play.before.cloth.held(who) < 60 * inch }
+  }
+
   heave = played[played.size - 1]
   record = heave.after.cloth.held(heave.actor)
   played.any(play => blanket.berths.any(who => play.before.cloth.held(who) >= record))

@@ -85,6 +85,27 @@ test "the less patient of two cold sleepers acts first" {
   expect crack(bed, guests, [0, 0, 0, 0, 3, 0])?.actor == 4
 }
 
+// Each play that a sleeper has been cold through, without a break, has cost them a second.
+fn patience_left(night: Night, at: Size, who: Berth) -> Int {
+  last_warm = night.plays[..at].find_last_where(play => not is_cold(play.before, who)) else -1
+  night.guests[who].patience - (at - 1 - last_warm)
+}
+
+test "nobody rolls ahead of a cold sleeper who has less patience left, and could act" {
+  for_many_nights(night => {
+    for at, play in night.plays {
+      if play.move is not :roll | :heave { continue }
+      for who in blanket.berths {
+        is_keener = patience_left(night, at, who) < patience_left(night, at, play.actor)
+        if not is_cold(play.before, who) or not is_keener { continue }
+        expect plays.roll(play.before, night.guests, who) is none
+        expect plays.strike(play.before, night.guests, who, if who < 3 { :right } else { :left })
+          is none
+      }
+    }
+  })
+}
+
 test "only the heave wins 60 inches" {
   for_many_nights(night => {
     for play in night.plays {

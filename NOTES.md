@@ -21,6 +21,8 @@ None.
 - Of those left out, the one with the least patience left acts first. If the hem is out of their reach, they strike their neighbor instead.
 - Someone who has just turned may also lash out. Whether it's an elbow or a cold foot is their habit.
 - A night has seven to nine plays up to the heave, among them at least three rolls, an elbow and a cold foot.
+- If 100,000 attempts gave a seed no such night, it would get seed 0's cast and plays. No seed is
+  known to.
 - The heave comes from one edge of the bed, and wins 60 inches. No earlier play wins as much.
 - Rolls are often called with their inches, and no two rolls in a night get the same call.
 - Everyone fits by lying as spoons, which takes less cloth for each. The cold sleeper at the far

@@ -42,6 +42,8 @@ These are about the model of the blanket that every frame is drawn from.
 - A night has seven to nine plays up to the heave, with at least three rolls, an elbow and a cold
   foot, and nobody holds 60 inches before the heave. The tinker has no cloth as the play that's
   chosen for his ankle begins.
+- Every seed gets a night: the search for one ends, and never crashes. It gives up after 100,000
+  attempts, and then uses a reserve night that was found when the program was built.
 
 ## What's only tested
 
@@ -50,8 +52,7 @@ These are about the model of the blanket that every frame is drawn from.
 - Each turn's cause is at work as it starts, and whoever starts a play is seen to do so before
   anyone turns.
 - In the finished SVG, everything on screen ends as it began, and the figures always add up to 100.
-- A seed gives the same final each time, with every kind of move, the ankle and the creeping hem.
-  The program plays nights until one has them all, and nothing proves that this search ends.
+- At least one attempt in a thousand gives a night, so no seed is expected to need the reserve.
 - Any inches or percentage in a caption is that sleeper's figure on the scoreboard once the play has
   landed, and no play before the heave is called at as many inches as the heave.
 - Captions stay up long enough to read, no two rolls get the same call, and the pen stays in the

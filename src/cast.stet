@@ -21,9 +21,12 @@ pub table Guest | full_name: Str    | patience: Int | winds: Int | weapon: Weapo
   astronomer    | "Dr. Zenith"      | 3             | 25         | :cold_foot     | false
 }
 
-// Six strangers, from left to right. The tinker and the magistrate always qualify.
-pub fn draw(edit rng: random.Rng) -> List<Guest> {
-  claim result.size == 6 and result.has(:tinker) and result.has(:magistrate)
+// The six in one bed, from left to right.
+pub type Cast = List<Guest> where it.size == 6
+
+// The tinker and the magistrate always qualify.
+pub fn draw(edit rng: random.Rng) -> Cast {
+  claim result.has(:tinker) and result.has(:magistrate)
 
   var guests = rng.sample(Guest.all.filter(guest => guest is not :tinker | :magistrate), 4)
   guests.push(:tinker)

@@ -1,11 +1,11 @@
 // Plays out one night from a seed. The sleepers' habits decide most of it.
 import random
 import ./blanket { Berth, Blanket, Side, inch }
-import ./cast { Guest }
+import ./cast { Cast, Guest }
 import ./plays { Bed, Play }
 
 pub type Night {
-  pub readonly guests: List<Guest>,
+  pub readonly guests: Cast,
   pub readonly plays: List<Play>,
   pub readonly ankle_play: Size,  // a play that begins with the tinker's ankle in the open
   pub readonly creep_play: Size,  // a play in which the hem creeps toward the magistrate's shoulder
@@ -40,14 +40,12 @@ pub type Night {
     every who in 0..6 { @plays[at].before.cloth.held(who) < 60 * inch }
   }
   // The tinker has nothing at all when his ankle is circled.
-  claim @guests.size == 6
-    and @guests.find(:tinker) is some(tinker)
+  claim @guests.find(:tinker) is some(tinker)
     and @plays.get(@ankle_play) is some(play)
     and play.move is :roll
     and play.before.cloth.held(tinker) == 0
   // A hem really does creep toward the magistrate.
-  claim @guests.size == 6
-    and @guests.find(:magistrate) is some(magistrate)
+  claim @guests.find(:magistrate) is some(magistrate)
     and @plays.get(@creep_play) is some(play)
     and creeping_hem(play, magistrate) is not none
 
@@ -69,11 +67,33 @@ spec fn is_contested(play: Play) -> Bool {
 // How often someone who has just turned lashes out, if there's anyone to hit.
 const chance_of_a_strike = 0.6
 
+// About one attempt in 560 is fit to be the final, so none of the 2^64 seeds is expected to need
+// even a third of this many.
+const max_attempts = 100_000
+
+// The final for a seed whose search gives up. The build finds it, and fails if it can't.
+const reserve: Night = first_final()
+
+fn first_final() -> Night {
+  var rng = random.new(0)
+  search(edit rng, max_attempts) else panic("no night is fit to be the final")
+}
+
+pub fn stage(edit rng: random.Rng, attempts: Size = max_attempts) -> Night {
+  // Every seed gets a night.
+  claim terminates
+  claim never panics
+
+  search(edit rng, attempts) else reserve
+}
+
 // Most nights are dull or end in a deadlock, so this plays them until one is fit to be the final.
-pub fn stage(edit rng: random.Rng) -> Night {
-  loop {
+fn search(edit rng: random.Rng, attempts: Size) -> Night? {
+  for _ in 0..attempts {
     if attempt(edit rng) is some(night) { return night }
   }
+
+  none
 }
 
 fn attempt(edit rng: random.Rng) -> Night? {
@@ -103,8 +123,7 @@ fn attempt(edit rng: random.Rng) -> Night? {
 }
 
 // The plays up to and including the heave, or none if play stalls or drags on.
-fn contest(edit rng: random.Rng, guests: [Guest], opening: Bed) -> List<Play>? {
-  proved require guests.size == 6
+fn contest(edit rng: random.Rng, guests: Cast, opening: Bed) -> List<Play>? {
   proved require opening == plays.opening(:left) or opening == plays.opening(:right)
   claim if result is some(played) {
     7 <= played.size <= 9
@@ -116,8 +135,9 @@ fn contest(edit rng: random.Rng, guests: [Guest], opening: Bed) -> List<Play>? {
       }
   }
 
-  var played = List<Play>(), bed = opening, waited = [0; 6]
+  var played = List<Play>(), bed = opening, waited: [Size; 6] = [0; 6]
   while played.size < 9 {
+    invariant every count in waited { count <= played.size }
     invariant is_unbroken(played) and bed == (played.last()?.after else opening)
     invariant if played.size > 0 { played[0].before == opening and played[0].move is :roll }
     invariant every play in played { is_contested(play) and play.move is not :heave }
@@ -143,7 +163,7 @@ fn contest(edit rng: random.Rng, guests: [Guest], opening: Bed) -> List<Play>? {
 }
 
 // The last sleeper to turn flings out a limb, though nobody strikes straight back.
-fn lash_out(edit rng: random.Rng, guests: [Guest], last: Play) -> Play? {
+fn lash_out(edit rng: random.Rng, guests: Cast, last: Play) -> Play? {
   claim if result is some(play) {
     play.before == last.after
       and play.move is :elbow | :cold_foot
@@ -158,7 +178,7 @@ fn lash_out(edit rng: random.Rng, guests: [Guest], last: Play) -> Play? {
 // Of those who are left out, the one with the least patience left acts. They roll if they can get
 // at the hem, and otherwise take it out on their neighbor. Each play that they've `waited` through
 // costs them a second of patience.
-fn crack(bed: Bed, guests: [Guest], waited: [Int; 6], may_heave: Bool = false) -> Play? {
+fn crack(bed: Bed, guests: Cast, waited: [Size; 6], may_heave: Bool = false) -> Play? {
   claim if result is some(play) {
     play.before == bed
       and bed.cloth.leaves_out(play.actor)
@@ -199,7 +219,7 @@ fn is_upstaged(played: [Play]) -> Bool {
   played.any(play => blanket.berths.any(who => play.before.cloth.held(who) >= record))
 }
 
-pub fn berth_of(guests: [Guest], guest: Guest) -> Berth {
+pub fn berth_of(guests: Cast, guest: Guest) -> Berth {
   guests.find(guest)
     else panic("only the tinker and the magistrate are looked for, and they qualify")
 }

@@ -79,7 +79,7 @@ test "every night has the moments that the spec names" (seed: Int) {
 }
 
 test "the less patient of two cold sleepers acts first" {
-  guests: List<Guest> = [:tinker, :sailor, :friar, :widow, :magistrate, :baker]
+  guests: Cast = [:tinker, :sailor, :friar, :widow, :magistrate, :baker]
   bed = (plays.roll(plays.opening(:left), guests, 0) else panic("the tinker can roll")).after
   expect crack(bed, guests, [0; 6])?.actor == 5
   expect crack(bed, guests, [0, 0, 0, 0, 3, 0])?.actor == 4
@@ -113,4 +113,21 @@ test "only the heave wins 60 inches" {
         == (play.move is :heave)
     }
   })
+}
+
+test "a search that gives up falls back on the reserve, and one that doesn't has its own night" {
+  var rng = random.new(1)
+  expect stage(edit rng, attempts: 0) == reserve
+  expect stage(edit rng) != reserve
+}
+
+// The reserve would hide a change that made good nights much rarer. At this rate, the odds that any
+// seed at all falls back on it are still below 1 in 10^20.
+test "at least one attempt in a thousand is fit to be the final" {
+  var rng = random.new(1), finals = 0
+  for _ in 0..max_attempts {
+    if attempt(edit rng) is not none { finals += 1 }
+  }
+
+  expect finals >= 100
 }

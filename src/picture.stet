@@ -15,7 +15,8 @@ import ./night
 
 const room: Html = embed "art/room.svg"
 
-pub fn of_seed(seed: Int) -> Text {
+// It uses no clock, file or outside randomness, so a seed always gives the same final.
+pub fn of_seed(seed: Int) -> Text uses markup.any_html {
   var rng = random.new(seed)
   show = Broadcast(night.stage(edit rng))
   scene = Html.join([

@@ -1,14 +1,16 @@
 // The laws of the game: each move that a sleeper can make, whom it turns, and why.
 import ./blanket { Berth, Blanket, Length, Side, inch, spooned, sprawled }
-import ./cast { Guest }
+import ./cast { Cast }
 
 const arms_reach = 30 * inch
 const quarter_girth = 10 * inch  // the cloth that a quarter turn winds or unwinds
 const elbow_drag = 10 * inch
 const flinch_drag = 5 * inch  // for each sleeper whom a cold foot sets off
 
-// `facing` counts quarter turns to the right: 0 is on the back, and 2 is face down.
-pub data Bed { cloth: Blanket, facing: [Int; 6] }
+// Counts quarter turns to the right: 0 is on the back, and 2 is face down.
+pub type Facing = Int where 0 <= it <= 3
+
+pub data Bed { cloth: Blanket, facing: [Facing; 6] }
 
 pub type Cause =
   | cold  // they've been left out for as long as they can bear
@@ -18,7 +20,10 @@ pub type Cause =
   | tug          // the cloth that they're wound in moved
   | feather
 
-pub data Turn { who: Berth, quarters: Int, cause: Cause }
+// Enough to move the longest Length, and one more to end face up.
+pub type Quarters = Int where -13 <= it <= 13
+
+pub data Turn { who: Berth, quarters: Quarters, cause: Cause }
 
 pub type Move = roll | elbow | cold_foot | heave | huddle | knee
 
@@ -113,7 +118,7 @@ pub fn opening(bare_side: Side) -> Bed {
 }
 
 // A turn that's long enough to move `length` of cloth, and ends in a way that the sleeper can lie.
-fn Bed.turn(self, guests: [Guest], who: Berth, toward: Side, length: Int, cause: Cause) -> Turn {
+fn Bed.turn(self, guests: Cast, who: Berth, toward: Side, length: Length, cause: Cause) -> Turn {
   var quarters = length.ceil_div(quarter_girth) * toward.sign
   if (@facing[who] + quarters).floor_mod(4) == 2 and not guests[who].burrows {
     quarters += toward.sign
@@ -123,7 +128,7 @@ fn Bed.turn(self, guests: [Guest], who: Berth, toward: Side, length: Int, cause:
 }
 
 // Adds a turn for each spool that the moving cloth spins, unless they're turning already.
-fn Bed.add_tugs(self, guests: [Guest], toward: Side, cloth: Blanket, edit turns: List<Turn>) {
+fn Bed.add_tugs(self, guests: Cast, toward: Side, cloth: Blanket, edit turns: List<Turn>) {
   claim turns.size >= (old turns).size
   claim every at in 0..(old turns).size { turns[at] == (old turns)[at] }
   claim every at in (old turns).size..turns.size {
@@ -141,7 +146,7 @@ fn Bed.add_tugs(self, guests: [Guest], toward: Side, cloth: Blanket, edit turns:
 
 // Someone who is left out takes hold of the hem, and rolls outward until `wound` is round them.
 // Returns none if they can't get at the hem, or if the roll would cost nobody their cover.
-fn wind_up(bed: Bed, guests: [Guest], move: Move, actor: Berth, wound: Int) -> Play? {
+fn wind_up(bed: Bed, guests: Cast, move: Move, actor: Berth, wound: Int) -> Play? {
   proved require 20 * inch <= wound <= 50 * inch
   proved require move is :roll or (move is :heave and actor is 0 | 5 and wound == 50 * inch)
   claim (result is not none) == can_wind(bed.cloth, actor, wound)
@@ -174,7 +179,7 @@ spec fn can_wind(cloth: Blanket, actor: Berth, wound: Int) -> Bool {
   cloth.pitch == sprawled and near.wound == 0 and 0 <= gap <= 30 * inch and gap + wound >= far.wound
 }
 
-pub fn roll(bed: Bed, guests: [Guest], actor: Berth) -> Play? {
+pub fn roll(bed: Bed, guests: Cast, actor: Berth) -> Play? {
   claim (result is not none) == can_wind(bed.cloth, actor, guests[actor].winds * inch)
   claim if result is some(play) {
     play.move is :roll and play.actor == actor and play.before == bed
@@ -189,7 +194,7 @@ pub fn roll(bed: Bed, guests: [Guest], actor: Berth) -> Play? {
 }
 
 // The decisive roll, which winds up half the blanket. It takes the room at the edge of the bed.
-pub fn heave(bed: Bed, guests: [Guest], actor: Berth) -> Play? {
+pub fn heave(bed: Bed, guests: Cast, actor: Berth) -> Play? {
   claim (result is not none) == (actor is 0 | 5 and can_wind(bed.cloth, actor, 50 * inch))
   claim if result is some(play) {
     play.move is :heave and play.actor == actor and play.before == bed
@@ -211,7 +216,7 @@ spec fn are_covered(cloth: Blanket, actor: Berth, toward: Side, count: Int) -> B
 
 // An elbow turns a neighbor, and a cold foot sets off three in a row. They turn away from it, and
 // drag the cloth along. Returns none unless they're all under the blanket, and it has room to move.
-pub fn strike(bed: Bed, guests: [Guest], actor: Berth, toward: Side) -> Play? {
+pub fn strike(bed: Bed, guests: Cast, actor: Berth, toward: Side) -> Play? {
   spec victims = if guests[actor].weapon is :elbow { 1 } else { 3 }
   spec room = bed.cloth.pulled(toward, if victims == 1 { 10 * inch } else { 15 * inch })
   claim (result is not none)

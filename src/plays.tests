@@ -1,4 +1,4 @@
-const guests: List<Guest> = [:tinker, :sailor, :friar, :widow, :magistrate, :baker]
+const guests: Cast = [:tinker, :sailor, :friar, :widow, :magistrate, :baker]
 
 fn first_roll() -> Play {
   roll(opening(:left), guests, 0) else panic("the tinker can roll")

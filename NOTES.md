@@ -13,6 +13,8 @@ None.
 7. Every seed gives a whole final, and the same seed always gives the same one.
 8. Any inches or percentage that a caption credits to a sleeper is the figure that the scoreboard shows for them when that play has landed. It's their whole figure, and not its rise.
 9. No play before the heave is called at as many inches as the heave.
+10. Whatever else a caption reports is seen to happen in that play: who rolls, strikes or is struck,
+    who is bared and how many, and whose knee comes up.
 
 ## Other rules
 - The spec's "decisive roll" and "decisive heave" are one move, which slows as it happens and is then replayed.
@@ -25,6 +27,7 @@ None.
   known to.
 - The heave comes from one edge of the bed, and wins 60 inches. No earlier play wins as much.
 - Rolls are often called with their inches, and no two rolls in a night get the same call.
+- "Bares two" counts those whom a roll has just left out. "In the cold" counts all who are left out.
 - Everyone fits by lying as spoons, which takes less cloth for each. The cold sleeper at the far
   edge from the champion starts the squeeze, and the other four are bumped into it one by one.
   Anyone who already faces the right way passes the bump on without turning.

@@ -55,6 +55,8 @@ These are about the model of the blanket that every frame is drawn from.
 - At least one attempt in a thousand gives a night, so no seed is expected to need the reserve.
 - Any inches or percentage in a caption is that sleeper's figure on the scoreboard once the play has
   landed, and no play before the heave is called at as many inches as the heave.
+- Whoever a caption names or counts is seen to do what it says, under the right name caption. That
+  covers who is bared and how many, whose ribs are found, whose knee comes up, and the creeping hem.
 - Captions stay up long enough to read, no two rolls get the same call, and the pen stays in the
   picture.
 

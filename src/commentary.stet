@@ -71,13 +71,15 @@ fn Commentator.call_roll(edit self, show: Broadcast, act: Act) {
     ["The {name} yet again, for {inches} inches.", "There is no stopping the {name}."]
   }
 
-  @say(act.lead, who, lines, casualties(act.play.newly_bared().map(berth => @names[berth]), @act))
+  @say(act.lead, who, lines, @casualties(act.play))
 }
 
-fn casualties(names: [Text], act: Size) -> Text {
-  match names {
-    [name] => " The {name} {["is out", "pays", "has the draft"][act % 3]}."
-    [_, _] => " {["That bares two", "Two out in the cold"][act % 2]}."
+fn Commentator.casualties(self, play: Play) -> Text {
+  match play.newly_bared() {
+    [who] => " The {@names[who]} {["is out", "pays", "has the draft"][@act % 3]}."
+    // This line counts everyone who is cold, and somebody may have been already.
+    [_, _] if @act % 2 == 1 and play.after.left_out().size == 2 => " Two out in the cold."
+    [_, _] => " That bares two."
     else => " Carnage."
   }
 }

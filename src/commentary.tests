@@ -1,4 +1,6 @@
 import ./animation { frames_per_second }
+import ./cast { Cast, Guest }
+import ./witness { Witness, cold_in }
 
 fn final_of(seed: Int) -> (Broadcast, List<Caption>) {
   var rng = random.new(seed)
@@ -125,4 +127,167 @@ test "a second roll to the same figure gets another line, and later calls are st
   expect call_at(167, 18) == "The tinker makes a running repair"
   expect call_at(167, 25) is "Over goes the magistrate, for 45 inches"
     | "The magistrate finds for himself"
+}
+
+// The phrases about a roll or a heave that the picture bears out.
+fn true_of_roll(seen: Witness, guests: [Guest]) -> List<Text> {
+  who = seen.roller() else return []
+  (name, notes) = (guests[who].name, form(guests[who]))
+  var phrases: List<Text> = [
+    "{notes.rolling}",
+    "over goes the {name},",
+    "the {name} yet again",
+    "stopping the {name}",
+  ]
+  phrases.append(notes.enduring.map(line => "{line}"))
+  if seen.last.cloth.possession(who) == 60 {
+    phrases.append([
+      "the {name} has gone very quiet",
+      "changed in the {name}",
+      "left in the {name}",
+    ])
+    phrases.append(["the heave", "the {name} is champion", "possession, and the {name}"])
+  }
+
+  phrases
+}
+
+fn true_of_strike(seen: Witness, guests: [Guest]) -> List<Text> {
+  if seen.making(figure => figure.jab) is some(who) and seen.set_off_by(who) is [victim] {
+    (name, struck) = (guests[who].name, guests[victim].name)
+    return [
+      "elbow from the {name}, and the {struck} turns",
+      "the {name} finds the {struck}’s ribs",
+      "touch of elbow. the {struck} takes the hint",
+      "the {name} leads with the elbow. over goes the {struck}",
+    ]
+  }
+
+  who = seen.making(figure => figure.kick) else return []
+  [first, second, third] = seen.set_off_by(who).map(each => "{guests[each].name}") else return []
+  [
+    "cold foot. there goes the {first}… the {second}… the {third}",
+    "foot is like a trout. one, two, three",
+    "the {guests[who].name} has been chilling that foot all night. three go over",
+    "one cold foot on the {first}, and the {third}",
+  ]
+}
+
+// Who is bared, and how many are cold.
+fn true_of_casualties(seen: Witness, guests: [Guest]) -> List<Text> {
+  var phrases: List<Text> = match seen.bared() {
+    [] => []
+    [who] => ["is out", "pays", "has the draft"].map(fate => "the {guests[who].name} {fate}")
+    [_, _] => ["bares two"]
+    else => ["carnage"]
+  }
+
+  for who in seen.bared() {
+    if seen.last.cloth.possession(who) == 0 { phrases.push("the {guests[who].name} has nothing") }
+  }
+
+  if cold_in(seen.last).size == 2 { phrases.push("two out in the cold") }
+  if cold_in(seen.last).size == 3 { phrases.push("three in the cold") }
+  phrases
+}
+
+fn true_of_ending(seen: Witness, guests: [Guest], showing: Frame) -> List<Text> {
+  var phrases = List<Text>()
+  if seen.unwound() is some(who) and cold_in(showing).size == 3 {
+    phrases.append([
+      "the cold three",
+      "the {guests[who].name} is unwound",
+      "the {guests[who].name} unravels",
+    ])
+  }
+
+  if cold_in(showing).is_empty() { phrases.append(["all six", "they fit", "they all fit"]) }
+  if seen.making(figure => figure.tickle) is not none { phrases.push("not the foot") }
+  if seen.making(figure => figure.knee) is some(who) {
+    phrases.append(["the {guests[who].name}’s knee", "it’s the knee"])
+  }
+
+  phrases
+}
+
+fn true_of_close_ups(seen: Witness, guests: Cast, showing: Frame) -> List<Text> {
+  var phrases = List<Text>()
+  (tinker, magistrate) = (night.berth_of(guests, :tinker), night.berth_of(guests, :magistrate))
+  if showing.cloth.possession(tinker) == 0 { phrases.push("the tinker’s ankle") }
+  if seen.sees_hem_creep_to(magistrate) {
+    phrases.push("the magistrate’s shoulder")
+    phrases.push(if cold_in(seen.last).has(magistrate) { "nearly justice" } else { "told him" })
+  }
+
+  phrases
+}
+
+// A caption that has one of these words, or a sleeper's name, is reporting something.
+const reporting_words: List<Text> = [
+  "two", "three", "four", "five", "six", "carnage", "fit",
+  "elbow", "ribs", "foot", "knee", "heave", "justice", "told",
+]
+
+const non_letters = ascii_set_where(c => not c.is_letter())
+
+// The reporting words that are left in a caption, once each true phrase has been struck out.
+fn unsupported(words: Str, truths: [Text]) -> List<Text> {
+  var rest = words.lower_ascii()
+  for phrase in truths { rest = rest.replace(phrase.lower_ascii(), "/") }
+  rest
+    .replace("’", " ")
+    .replace("…", " ")
+    .split_in(non_letters)
+    .map(word => "{word}")
+    .filter(word => {
+      reporting_words.has(word) or Guest.from_name(word) is not none
+    })
+}
+
+expect unsupported("The poet finds the friar’s ribs.", ["the poet finds the friar’s ribs"])
+  .is_empty()
+
+expect unsupported("The poet finds the friar’s ribs.", ["the friar finds the poet’s ribs"])
+  == ["poet", "friar", "ribs"]
+
+// A new line that names or counts anyone fails here, until a phrase above says when it's true.
+fn false_reports(seed: Int) -> List<Text> {
+  (show, captions) = final_of(seed)
+  guests = show.night.guests
+  wrong = captions.filter(caption => {
+    seen = Witness(show, caption.act)
+    showing = show.frame_at(caption.act, caption.time)
+    truths = true_of_roll(seen, guests)
+      + true_of_strike(seen, guests)
+      + true_of_casualties(seen, guests)
+      + true_of_ending(seen, guests, showing)
+      + true_of_close_ups(seen, guests, showing)
+    not unsupported(caption.words, truths).is_empty()
+      or caption.subject != rightful_subject(caption, seen, guests)
+  })
+
+  wrong.map(caption => caption.words)
+}
+
+// Whose name belongs above a caption. One about the whole bed has nobody's.
+fn rightful_subject(caption: Caption, seen: Witness, guests: Cast) -> Berth? {
+  if caption.words.contains("ankle") { return night.berth_of(guests, :tinker) }
+  if caption.words.contains("shoulder") { return night.berth_of(guests, :magistrate) }
+  if caption.words.contains("knee") { return seen.making(figure => figure.knee) }
+  seen.roller() else seen.making(figure => figure.jab + figure.kick)
+}
+
+test "whatever a caption reports is seen to happen, in the first 300 finals" {
+  expect false_reports(each(0..300)) == []
+}
+
+test "whatever a caption reports is seen to happen, in any final" (seed: Int) {
+  expect false_reports(seed) == []
+}
+
+test "a roll that bares two, with a third still cold, isn't called as two in the cold" {
+  (show, captions) = final_of(116)
+  expect cold_in(Witness(show, 1).last).size == 3
+  expect captions.last_where(caption => caption.act == 1)?.words.ends_with("That bares two.")
+    == true
 }

@@ -52,6 +52,8 @@ These are about the model of the blanket that every frame is drawn from.
 - Each turn's cause is at work as it starts, and whoever starts a play is seen to do so before
   anyone turns.
 - In the finished SVG, everything on screen ends as it began, and the figures always add up to 100.
+  In every frame they match the widths in the possession bar, and the stripes seen from overhead, to
+  within an inch and a half. Everyone fits for just one stretch of frames.
 - At least one attempt in a thousand gives a night, so no seed is expected to need the reserve.
 - Any inches or percentage in a caption is that sleeper's figure on the scoreboard once the play has
   landed, and no play before the heave is called at as many inches as the heave.

@@ -7,16 +7,10 @@ import re
 import subprocess
 import xml.etree.ElementTree as xml
 
+from playback import Playback, control_points, keyframes, numbers
+
 PROGRAM = os.environ["PROGRAM"]
 SEEDS = [*range(12), 20, 167, -1, 2**63 - 1, -(2**63)]
-
-
-def numbers(text):
-    return [float(number) for number in re.findall(r"-?[\d.]+", text)]
-
-
-def keyframes(animation):
-    return numbers(animation.get("keyTimes")), animation.get("values").split(";")
 
 
 def check_loop(svg):
@@ -66,6 +60,76 @@ def check_possession(svg):
     assert any(min(shares) == 16 for shares in history), "everyone fits"
 
 
+def check_one_breath(figures):
+    all_fit = [min(shares) > 10 for shares in zip(*figures)]
+    changes = [now for before, now in zip(all_fit, all_fit[1:]) if now != before]
+    assert changes == [True, False], "everyone fits just once"
+
+
+def check_bar(film, figures):
+    # Each share runs from its own start to the next one's, and the bar has 8 units to the inch.
+    shares = film.svg.findall(".//*[@clip-path='url(#bar)']/*")
+    edges = [film.first_number(share) for share in shares]
+    edges.append([float(film.by_id("bar")[0].get("width"))] * len(film.frames))
+    assert len(shares) == 6 and set(edges[0]) == {0}
+    for berth, (share, plate) in enumerate(zip(shares, film.nameplates())):
+        assert share.find("{*}path").get("fill") == plate.find("*[@x='40']").get("fill")
+        assert share.findtext(".//{*}text") == plate.findtext("{*}text")
+        assert film.figure(share) == figures[berth]
+        for frame, shown in enumerate(figures[berth]):
+            # A figure is rounded at each end, and each edge may stray by a third of a unit.
+            inches = (edges[berth + 1][frame] - edges[berth][frame]) / 8
+            assert abs(inches - shown) < 1.1, f"frame {frame}: a bar of {inches} shows {shown}"
+
+
+def overhead_stripes(film):
+    # The first stripe fills the outline, and the other 24 are painted over it from left to right.
+    return film.svg.find(".//*[@clip-path='url(#on-blanket)']")[:25]
+
+
+def check_dyes(film):
+    colors = [stripe.get("fill") for stripe in overhead_stripes(film)]
+    assert len(set(colors[::2])) == 13 and len(set(colors)) == 14
+
+    # From the footboard, each dye is a dash at the same four inches of the blanket.
+    dashes = film.svg.findall(".//*[@href='#slice'][@stroke-dasharray]")
+    found = [(dash.get("stroke"), *numbers(dash.get("stroke-dasharray"))[1:3]) for dash in dashes]
+    assert found == [(colors[stripe], stripe * 4 * 18, 4 * 18) for stripe in range(0, 25, 2)]
+
+
+def inches_left_of(x, seams):
+    """Counts the stripes up to x. Those that have gone round a spool lie at its outer edge."""
+    at = bisect.bisect(seams, x)
+    if at in (0, len(seams)):
+        return 100 if at else 0
+    return 4 * (at - 1 + (x - seams[at - 1]) / (seams[at] - seams[at - 1]))
+
+
+def check_stripes(film, figures):
+    # The outline goes clockwise: 26 points along each of the top and the bottom, and 7 between.
+    outlines = film.play(film.by_id("blanket"), "d", control_points)
+    lefts = [[each[0], *each[65:57:-1]] for each in outlines]
+    rights = [each[25:34] for each in outlines]
+    inner = [film.play(stripe[0], "d", control_points) for stripe in overhead_stripes(film)[1:]]
+    knee = film.first_number(film.svg.find(".//*[@href='#knee']/.."), "opacity")
+    heads = film.heads()
+    for head, plate in zip(heads, film.nameplates()):
+        assert abs(head[0] - numbers(plate.get("transform"))[0]) < 5, "a plate is over its sleeper"
+
+    for frame in film.frames:
+        # The figures go by the top row. The other eight trail it, or go over the knee.
+        is_settled = knee[frame] == 0 and all(each[frame] == each[frame - 15] for each in figures)
+        for row in range(9) if is_settled and frame % 10 == 0 else [0]:
+            seams = [seam[frame][row] for seam in [lefts, *inner, rights]]
+            assert all(a < b + 2 for a, b in zip(seams, seams[1:])), f"frame {frame}: {seams}"
+            for berth in range(1, 6):
+                drawn = inches_left_of((heads[berth - 1][frame] + heads[berth][frame]) / 2, seams)
+                shown = sum(each[frame] for each in figures[:berth])
+
+                # Rounding, the rumples and a shiver account for up to half an inch each.
+                assert abs(drawn - shown) < 1.5, f"frame {frame}: {drawn} inches, shown as {shown}"
+
+
 def check_calls(svg):
     nameplates = {
         plate.findtext("{*}text"): keyframes(plate.find(".//*[@calcMode='discrete']"))
@@ -101,6 +165,13 @@ for seed in SEEDS:
     check_cloth(svg)
     check_possession(svg)
     check_calls(svg)
+
+    film = Playback(svg)
+    figures = [film.figure(plate) for plate in film.nameplates()]
+    check_one_breath(figures)
+    check_bar(film, figures)
+    check_dyes(film)
+    check_stripes(film, figures)
     contests.add(svg.find(".//*[@id='blanket']/*").get("values"))
 assert len(contests) == len(SEEDS), "two seeds move the blanket in the same way"
 

@@ -50,7 +50,8 @@ These are about the model of the blanket that every frame is drawn from.
 - The drawn cloth keeps its length, round spools and over the knee, and lies on those whom the
   figures credit with it.
 - Each turn's cause is at work as it starts, and whoever starts a play is seen to do so before
-  anyone turns.
+  anyone turns. In the finished SVG, whoever starts to turn has a shiver, a blow, a bump, a tug or
+  the feather marked on them.
 - In the finished SVG, everything on screen ends as it began, and the figures always add up to 100.
   In every frame they match the widths in the possession bar, and the stripes seen from overhead, to
   within an inch and a half. Everyone fits for just one stretch of frames.

@@ -130,6 +130,50 @@ def check_stripes(film, figures):
                 assert abs(drawn - shown) < 1.5, f"frame {frame}: {drawn} inches, shown as {shown}"
 
 
+def turn_starts(film):
+    """Each frame in which a sleeper starts to turn, as the view from the footboard shows it."""
+    # Time jumps at each end of the replay, while a wipe covers the screen.
+    wipes = [film.first_number(wipe) for wipe in film.svg.findall(".//*[@x='420']/..")]
+    discs = film.svg.findall(".//*[@d='M0-27l10 19h-20z']/..")  # Each has this nose.
+    discs.sort(key=lambda disc: film.first_number(film.above(disc)))
+    for berth, disc in enumerate(discs):
+        angles = film.first_number(disc)
+        moving = [abs(after - before) > 0.1 for before, after in zip(angles, angles[1:])]
+        for frame, is_moving in enumerate(moving):
+            is_hidden = any(wipe[frame] == 0 for wipe in wipes)
+            if is_moving and not any(moving[max(frame - 5, 0) : frame]) and not is_hidden:
+                yield frame, berth
+
+
+def cues(film):
+    """Each mark of a cause: its strength and x in each frame, and how far ahead it points."""
+    for mark in film.svg.iterfind(".//*[@d]"):
+        holder, shape = film.above(mark), mark.get("d")
+        if mark.get("stroke") == "#f2faff":  # the lines of a shiver
+            yield film.first_number(film.above(holder), "opacity"), film.first_number(holder), 0
+        elif mark.get("fill") == "#c9752e":  # the feather
+            flight = film.above(holder, 2)
+            yield film.first_number(film.above(flight), "opacity"), film.first_number(flight), 0
+        elif shape.startswith(("M0-30l7", "M0-20v40", "M-24-18h13")):
+            # A star or a snowflake lands on its victim, and chevrons point at theirs.
+            direction = numbers(mark.get("transform", "0"))[0]
+            yield film.first_number(holder), film.first_number(film.above(holder)), 35 * direction
+
+
+def check_causes(film):
+    heads, marks, starts = film.heads(), list(cues(film)), list(turn_starts(film))
+    badges = [text for text in film.svg.iterfind(".//{*}text") if text.text == "LIVE"]
+    is_full_speed = film.first_number(film.above(badges[0]), "opacity")
+    assert {berth for _, berth in starts} == set(range(6)) and len(starts) >= 20
+    for start, berth in starts:
+        # A tug's mark takes up to half a second to appear, which the replay stretches by three.
+        assert any(
+            strength[frame] > 0.9 and abs(xs[frame] + ahead - heads[berth][frame]) < 50
+            for strength, xs, ahead in marks
+            for frame in range(start, start + (10 if is_full_speed[start] else 30))
+        ), f"frame {start}: the sleeper in berth {berth} turns, and nothing shows why"
+
+
 def check_calls(svg):
     nameplates = {
         plate.findtext("{*}text"): keyframes(plate.find(".//*[@calcMode='discrete']"))
@@ -172,6 +216,7 @@ for seed in SEEDS:
     check_bar(film, figures)
     check_dyes(film)
     check_stripes(film, figures)
+    check_causes(film)
     contests.add(svg.find(".//*[@id='blanket']/*").get("values"))
 assert len(contests) == len(SEEDS), "two seeds move the blanket in the same way"
 

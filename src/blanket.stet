@@ -93,6 +93,16 @@ pub fn Blanket.pulled(self, toward: Side, length: Length, roller: Berth? = none)
       and reach(after.hem(toward.opposite())) == reach(@hem(toward.opposite())) - length
   }
 
+  // A drag is allowed if a loose hem stays on the bed, or if no more than half ends up wound.
+  claim if roller is none {
+    (result is not none)
+      == if @hem(toward).wound == 0 {
+        length <= @hem(toward).inset
+      } else {
+        @hem(toward).wound + length <= 50 * inch
+      }
+  }
+
   near = @hem(toward)
   far = @hem(toward.opposite())
   var travel = if near.wound > 0 { 0 } else { Int(length) }

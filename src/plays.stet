@@ -223,6 +223,7 @@ pub fn strike(bed: Bed, guests: Cast, actor: Berth, toward: Side) -> Play? {
     == (room is not none and are_covered(bed.cloth, actor, toward, victims))
   claim if result is some(play) {
     play.actor == actor
+      and play.toward == toward
       and play.before == bed
       and play.after.cloth == room
       and play.move == (if victims == 1 { Move.elbow } else { Move.cold_foot })

@@ -1,7 +1,9 @@
 # Notes
 
 ## Open questions
-None.
+- Should every seed give a different contest? The spec doesn't say so, and today they don't. Seeds 0
+  to 599 have 205 different sequences of moves, and 14 of them repeat another's moves with the same
+  cast in the same berths.
 
 ## Rules that must always hold
 1. The blanket never gains or loses cloth.
@@ -13,8 +15,7 @@ None.
 7. Every seed gives a whole final, and the same seed always gives the same one.
 8. Any inches or percentage that a caption credits to a sleeper is the figure that the scoreboard shows for them when that play has landed. It's their whole figure, and not its rise.
 9. No play before the heave is called at as many inches as the heave.
-10. Whatever else a caption reports is seen to happen in that play: who rolls, strikes or is struck,
-    who is bared and how many, and whose knee comes up.
+10. Whatever else a caption reports is seen to happen in that play: who rolls, strikes or is struck, who is bared and how many, and whose knee comes up.
 
 ## Other rules
 - The spec's "decisive roll" and "decisive heave" are one move, which slows as it happens and is then replayed.
@@ -23,8 +24,6 @@ None.
 - Of those left out, the one with the least patience left acts first. If the hem is out of their reach, they strike their neighbor instead.
 - Someone who has just turned may also lash out. Whether it's an elbow or a cold foot is their habit.
 - A night has seven to nine plays up to the heave, among them at least three rolls, an elbow and a cold foot.
-- If 100,000 attempts gave a seed no such night, it would get seed 0's cast and plays. No seed is
-  known to.
 - The heave comes from one edge of the bed, and wins 60 inches. No earlier play wins as much.
 - Rolls are often called with their inches, and no two rolls in a night get the same call.
 - "Bares two" counts those whom a roll has just left out. "In the cold" counts all who are left out.

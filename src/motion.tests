@@ -63,3 +63,12 @@ test "each turn's own cause is at work as it starts" {
     }
   }
 }
+
+test "a sleeper who already lies as a spoon is seen to pass the bump on" {
+  huddle = acts_of(0)[8]
+  (astronomer, sailor) = (huddle.play.turns[2], huddle.play.turns[3])
+  expect astronomer.quarters == 0 and sailor.cause == :bump(astronomer.who)
+
+  (start, _) = huddle.turn_time(3)
+  expect huddle.figure(astronomer.who, start).angle > huddle.figure(astronomer.who, 0.0).angle
+}

@@ -43,6 +43,11 @@ test "the cause is on show before anyone turns" (seed: Int) {
   }
 }
 
+// How far a sleeper turns in the frame that ends at this time.
+fn Act.spin(self, who: Berth, time: F64) -> F64 {
+  @figure(who, time).angle - @figure(who, time - 0.05).angle
+}
+
 // A cause that has passed by the time of its turn can't be seen to cause it.
 test "each turn's own cause is at work as it starts" {
   for seed in 0..200 {
@@ -56,6 +61,7 @@ test "each turn's own cause is at work as it starts" {
           :foot(from) => act.figure(from, start).kick == 1.0
           :bump(from) => act.play.turns.find_where(other => other.who == from) is some(earlier)
             and 0.2 < start - act.turn_time(earlier).0 < 0.6
+            and act.spin(from, start).abs() > 0.02
           :tug => act.cloth(start + 0.3).held(turn.who) != act.cloth(start).held(turn.who)
           :feather => act.figure(turn.who, start).tickle > 0.99
         }

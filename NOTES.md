@@ -29,5 +29,5 @@
 - "Bares two" counts those whom a roll has just left out. "In the cold" counts all who are left out.
 - Everyone fits by lying as spoons, which takes less cloth for each. The cold sleeper at the far
   edge from the champion starts the squeeze, and the other four are bumped into it one by one.
-  Anyone who already faces the right way passes the bump on without turning.
+  Anyone who already faces the right way rocks into the next, and settles back.
 - The loop opens just after the knee, so a viewer that can't animate shows five covered and one cold.

@@ -21,6 +21,9 @@ pub const ankle_seconds = 4.0
 // In a huddle, hauling the cloth back takes this long, and then the squeeze begins.
 const haul_seconds = 2.4
 
+// How far a spoon tips to pass a bump on without turning over, in radians.
+const rock = 0.6
+
 // How long anyone can bear a feather on the sole.
 pub const tickle_seconds = 0.8
 
@@ -145,6 +148,12 @@ pub fn Act.figure(self, who: Berth, time: F64) -> Figure {
     if turn.who != who { continue }
     (start, length) = @turn_time(index)
     figure.angle += F64(turn.quarters) * pi / 2.0 * @turned(index, time)
+    if turn.quarters == 0 {
+      // They already face the right way, so they rock into the next sleeper and settle back.
+      figure.angle += rock * F64(@play.toward.opposite().sign)
+        * pulse(time, start, start + length, length / 2.0)
+    }
+
     if turn.cause is not :cold {
       figure.alarm = pulse(time, start, start + min(length, 2.0) + 0.8, 0.15)
     }

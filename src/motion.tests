@@ -78,3 +78,12 @@ test "a sleeper who already lies as a spoon is seen to pass the bump on" {
   (start, _) = huddle.turn_time(3)
   expect huddle.figure(astronomer.who, start).angle > huddle.figure(astronomer.who, 0.0).angle
 }
+
+test "no cloth winds round a cold foot's third victim until they turn" {
+  foot = acts_of(3)[5]
+  expect foot.play.before.cloth.spool(:left) == foot.play.turns[2].who
+
+  (start, _) = foot.turn_time(2)
+  expect foot.cloth(start).left.inches_wound() == 30.0
+  expect foot.cloth(foot.landing()).left.inches_wound() == 45.0
+}

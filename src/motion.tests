@@ -87,3 +87,20 @@ test "no cloth winds round a cold foot's third victim until they turn" {
   expect foot.cloth(start).left.inches_wound() == 30.0
   expect foot.cloth(foot.landing()).left.inches_wound() == 45.0
 }
+
+test "cloth only winds on or off a sleeper who is turning that way" {
+  for seed in 0..200 {
+    for act in acts_of(seed) {
+      for frame in 1..(act.duration() * 20.0).to_int_clamped(1, 1000) {
+        time = F64(frame) * 0.05
+        (before, after) = (act.cloth(time - 0.05), act.cloth(time))
+        for side in blanket.Side.all {
+          winding = after.hem(side).wound - before.hem(side).wound
+          if winding == 0 { continue }
+          who = after.spool(side) else (before.spool(side) else panic("it's round somebody"))
+          expect act.spin(who, time) * F64(winding * side.sign) > 0.0
+        }
+      }
+    }
+  }
+}

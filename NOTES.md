@@ -23,6 +23,8 @@
 - Someone is left out when no more than half of their berth is covered.
 - Of those left out, the one with the least patience left acts first. If the hem is out of their reach, they strike their neighbor instead.
 - Someone who has just turned may also lash out. Whether it's an elbow or a cold foot is their habit.
+- Cloth only winds on or off a sleeper while they turn. So if a strike's victim is wound in the
+  blanket, it stays still until their turn comes.
 - A night has seven to nine plays up to the heave, among them at least three rolls, an elbow and a cold foot.
 - The heave comes from one edge of the bed, and wins 60 inches. No earlier play wins as much.
 - Rolls are often called with their inches, and no two rolls in a night get the same call.

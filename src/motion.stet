@@ -44,13 +44,27 @@ pub fn acts(night: Night) -> List<Act> {
   })
 }
 
+// A strike's victims start one after another, and all come to rest together.
+fn Act.flinch_time(self, index: Size) -> (F64, F64) {
+  (@lead + 0.5 * F64(index), @pull - 0.5 * F64(index))
+}
+
+// When a strike moves the cloth. A victim who is wound in it holds it still until they turn.
+fn Act.drag_time(self) -> (F64, F64) {
+  spool = @play.turns.find_where(turn => {
+    turn.cause is not :tug and @play.before.cloth.spool(blanket.nearer_side(turn.who)) == turn.who
+  })
+
+  @flinch_time(spool else 0)
+}
+
 // When one of the play's turns starts, and how long it takes.
 pub fn Act.turn_time(self, index: Size) -> (F64, F64) {
   turn = @play.turns[index]
   match @play.move {
     :roll | :heave => (@lead, @pull)
-    :elbow | :cold_foot if turn.cause is :tug => (@lead, @pull)
-    :elbow | :cold_foot => (@lead + 0.5 * F64(index), @pull - 0.5 * F64(index))
+    :elbow | :cold_foot if turn.cause is :tug => @drag_time()
+    :elbow | :cold_foot => @flinch_time(index)
     :huddle if turn.cause is :tug => (@lead, haul_seconds)
     :huddle => (@lead + haul_seconds + 0.3 * F64(index), 0.8)
     :knee => (@lead + 0.4 * F64((turn.who - @play.actor).abs()), 0.6)
@@ -76,7 +90,8 @@ fn Act.turned(self, index: Size, time: F64) -> F64 {
 // How far the cloth has gone, from 0 to 1.
 fn Act.progress(self, time: F64) -> F64 {
   if @play.move is :elbow | :cold_foot {
-    mix(ramp(time, @lead, @pull), ramp(time, @lead, 0.6), 0.2)
+    (start, length) = @drag_time()
+    mix(ramp(time, start, length), ramp(time, start, 0.6), 0.2)
   } else {
     ramp(time, @lead, @pull)
   }

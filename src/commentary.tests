@@ -99,6 +99,11 @@ test "a sleeper's third roll gets a new call" {
   expect Set.of(calls).size == calls.size
 }
 
+test "the wait before a sleeper's third roll gets a new line" {
+  (_, captions) = final_of(33)
+  expect captions.count(caption => caption.words.starts_with("The baker is cooling")) == 1
+}
+
 // How the caption begins that's up this many seconds into the loop.
 fn call_at(seed: Int, second: Int) -> Text {
   (show, captions) = final_of(seed)

@@ -104,6 +104,11 @@ test "the wait before a sleeper's third roll gets a new line" {
   expect captions.count(caption => caption.words.starts_with("The baker is cooling")) == 1
 }
 
+test "no caption is said twice in a night" {
+  (_, captions) = final_of(each(0..300))
+  expect Set.of(captions.map(caption => caption.words)).size == captions.size
+}
+
 // How the caption begins that's up this many seconds into the loop.
 fn call_at(seed: Int, second: Int) -> Text {
   (show, captions) = final_of(seed)

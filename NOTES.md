@@ -27,7 +27,8 @@
   blanket, it stays still until their turn comes.
 - A night has seven to nine plays up to the heave, among them at least three rolls, an elbow and a cold foot.
 - The heave comes from one edge of the bed, and wins 60 inches. No earlier play wins as much.
-- Rolls are often called with their inches, and no two rolls in a night get the same call.
+- Rolls are often called with their inches, though in about one night in twenty only the heave is.
+- No two rolls in a night get the same call, and no caption is said twice.
 - "Bares two" counts those whom a roll has just left out. "In the cold" counts all who are left out.
 - Everyone fits by lying as spoons, which takes less cloth for each. The cold sleeper at the far
   edge from the champion starts the squeeze, and the other four are bumped into it one by one.

@@ -40,10 +40,11 @@ pub fn write(take rng: random.Rng, show: Broadcast) -> List<Caption> {
   voice.said
 }
 
-// Says one of the lines, and repeats itself only if it has used them all.
+// Says one of the lines that it hasn't used. A night has room for at most four elbows, four cold
+// feet, or four rolls by one sleeper.
 fn Commentator.say(edit self, time: F64, subject: Berth?, lines: [Text], ending: Str = "") {
   fresh = lines.filter(line => not @said.any(caption => caption.words.starts_with(line)))
-  line = @rng.choice(fresh) else lines[@rng.below(lines.size)]
+  line = @rng.choice(fresh) else panic("there are lines enough for the longest night")
   @said.push(Caption { act: @act, time, subject, words: line + ending })
 }
 
@@ -60,18 +61,29 @@ fn Commentator.call_roll(edit self, show: Broadcast, act: Act) {
     start = motion.ankle_seconds
   }
 
-  @say(start, who, notes.enduring.map(line => "{line}"))
-
-  // A sleeper always rolls to the same figure, so two rolls use up their first two lines.
-  inches = act.play.score()
+  // A sleeper always rolls to the same figure, so two rolls use up all of their own lines.
+  (inches, casualties) = (act.play.score(), @casualties(act.play))
   earlier_rolls = show.night.plays[..@act].count(play => play.move is :roll and play.actor == who)
-  lines: List<Text> = if earlier_rolls < 2 {
-    ["{notes.rolling}", "Over goes the {name}, for {inches} inches."]
+  if earlier_rolls < 2 {
+    @say(start, who, notes.enduring.map(line => "{line}"))
+    @say(
+      act.lead,
+      who,
+      ["{notes.rolling}", "Over goes the {name}, for {inches} inches."],
+      casualties,
+    )
   } else {
-    ["The {name} yet again, for {inches} inches.", "There is no stopping the {name}."]
+    @say(start, who, [
+      "The {name} is cold again. One begins to see a pattern.",
+      "Back to shivering for the {name}, who knows the way by now.",
+    ])
+    @say(
+      act.lead,
+      who,
+      ["The {name} yet again, for {inches} inches.", "There is no stopping the {name}."],
+      casualties,
+    )
   }
-
-  @say(act.lead, who, lines, @casualties(act.play))
 }
 
 fn Commentator.casualties(self, play: Play) -> Text {

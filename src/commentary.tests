@@ -148,6 +148,8 @@ fn true_of_roll(seen: Witness, guests: [Guest]) -> List<Text> {
     "over goes the {name},",
     "the {name} yet again",
     "stopping the {name}",
+    "the {name} is cold again",
+    "shivering for the {name}",
   ]
   phrases.append(notes.enduring.map(line => "{line}"))
   if seen.last.cloth.possession(who) == 60 {

@@ -9,8 +9,9 @@ knee comes up, and the sleeper that it bares makes the first roll again.
     tmp/main 4 -o final.svg
     tmp/main 167 > another.svg
 
-Open the file in a web browser. A seed is any 64-bit whole number. A loop lasts about a minute and a
-half, and takes about 2 MB. It needs no scripts or other files. It has only been viewed in Chromium.
+Open the file in a web browser. A seed is any whole number from −2^63 to 2^63 − 1, and two seeds
+may give the same contest. A loop lasts about a minute and a half, and takes about 2 MB. It needs no
+scripts or other files. It has only been viewed in Chromium.
 
 The blanket is 100 inches wide, so inches are also percentages. No two dyed stripes are the same
 color, and those that go round a sleeper can still be followed in the view from the footboard.

@@ -4,7 +4,7 @@ import ./picture
 
 // Covers a night in a crowded inn bed as a championship final, in one looping SVG.
 data Options {
-  seed: Int,       // any whole number; each one gives its own night
+  seed: Int,       // a whole number; the same one always gives the same night
   out: cli.File?,  // save the SVG here, instead of printing it
 }
 

@@ -1,9 +1,18 @@
 # Notes
 
 ## Open questions
-- Should every seed give a different contest? The spec doesn't say so, and today they don't. Seeds 0
-  to 599 have 205 different sequences of moves, and 14 of them repeat another's moves with the same
-  cast in the same berths.
+- Should every seed give a different contest? The spec doesn't say so, and today they don't. There
+  are only about 320 sequences of moves, and 804 of seeds 0 to 5,999 repeat an earlier seed's moves
+  with the same cast in the same berths. The tinker is at an edge of the bed in 99 nights in 100.
+  More variety would take looser demands on a night, and would change every seed's final.
+- Must everyone who is left out roll in the end? The spec says that they hold on, and then roll over.
+  Today someone who can't get at the hem strikes or waits. In one night in five, a sleeper is cold
+  from the first roll to the huddle and never rolls, and in one in a hundred they don't strike either
+  (the tinker in seed 25). Such nights could be refused, at some cost in variety.
+- Should the figures count the cloth over the raised knee? Today they're measured at the chin. So for
+  about three seconds, the view from the footboard gives the knee's owner up to 7 inches more than
+  their figure, and the sleeper at the hem up to 6 fewer. Counting at the knee would put the figures
+  at odds with the chins instead.
 
 ## Rules that must always hold
 1. The blanket never gains or loses cloth.
@@ -21,8 +30,10 @@
 - The spec's "decisive roll" and "decisive heave" are one move, which slows as it happens and is then replayed.
 - The tinker and the magistrate are in every bed.
 - Someone is left out when no more than half of their berth is covered.
-- Of those left out, the one with the least patience left acts first. If the hem is out of their reach, they strike their neighbor instead.
-- Someone who has just turned may also lash out. Whether it's an elbow or a cold foot is their habit.
+- Of those left out, the one with the least patience left acts first. If they can't get at the hem,
+  they strike their neighbor instead. If they can do neither, they wait and the next one acts.
+- Someone who has just turned may lash out ahead of them, even if they could have rolled. Whether
+  it's an elbow or a cold foot is their habit.
 - Cloth only winds on or off a sleeper while they turn. So if a strike's victim is wound in the
   blanket, it stays still until their turn comes.
 - A night has seven to nine plays up to the heave, among them at least three rolls, an elbow and a cold foot.

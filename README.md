@@ -42,7 +42,8 @@ Every play:
   exactly when there are that many, none of them is left out, and the cloth has room to move.
 - Nobody ends up facing a new way except by a turn, and every turn has a cause: being left out as
   the play begins, a neighbor's elbow or foot, a bump from a neighbor whose turn comes earlier, the
-  cloth that they're wound in, or the feather.
+  cloth that they're wound in, or the feather. A turn that goes nowhere counts here, so it's only
+  tested that the neighbor really moves, and that a turn leaves a sleeper facing the right way.
 
 Every night:
 - Each play starts from the bed that the one before it left, and the first from the bed that the
@@ -66,13 +67,15 @@ The compiler also checks that a final is made without a clock, a file or outside
 - The drawn cloth keeps its length, round spools and over the knee. Away from the knee, each sleeper
   is drawn with the inches that their figure gives them.
 - Each turn's cause is at work as it starts, and whoever starts a play is seen to do so before
-  anyone turns.
+  anyone turns. Cloth only winds on or off a sleeper who is turning that way.
+- The cloth that's drawn moving in a play ends up where the play leaves it.
+- The six are different people, and a hem creeps toward the magistrate's shoulder.
 - Any inches or percentage in a caption is that sleeper's figure on the scoreboard once the play has
   landed, and no play before the heave is called at as many inches as the heave.
 - Whoever a caption names or counts is seen to do what it says, under the right name caption. That
   covers who is bared and how many, whose ribs are found, whose knee comes up, and the creeping hem.
-- Captions stay up long enough to read, no two rolls get the same call, and the pen stays in the
-  picture.
+- Captions stay up long enough to read, none is said twice, no two rolls get the same call, and the
+  pen stays in the picture.
 
 test/finals.py plays the finished SVGs of 17 seeds, and tests that:
 - Everything on screen ends as it began, and everyone fits for just one stretch of frames.

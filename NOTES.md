@@ -1,18 +1,7 @@
 # Notes
 
 ## Open questions
-- Should every seed give a different contest? The spec doesn't say so, and today they don't. There
-  are only about 320 sequences of moves, and 804 of seeds 0 to 5,999 repeat an earlier seed's moves
-  with the same cast in the same berths. The tinker is at an edge of the bed in 99 nights in 100.
-  More variety would take looser demands on a night, and would change every seed's final.
-- Must everyone who is left out roll in the end? The spec says that they hold on, and then roll over.
-  Today someone who can't get at the hem strikes or waits. In one night in five, a sleeper is cold
-  from the first roll to the huddle and never rolls, and in one in a hundred they don't strike either
-  (the tinker in seed 25). Such nights could be refused, at some cost in variety.
-- Should the figures count the cloth over the raised knee? Today they're measured at the chin. So for
-  about three seconds, the view from the footboard gives the knee's owner up to 7 inches more than
-  their figure, and the sleeper at the hem up to 6 fewer. Counting at the knee would put the figures
-  at odds with the chins instead.
+None.
 
 ## Rules that must always hold
 1. The blanket never gains or loses cloth.
@@ -21,17 +10,23 @@
 4. Only someone who is left out rolls for the blanket. They shiver first, and the roll bares someone else.
 5. Nobody turns over without a cause that you can see.
 6. The loop has no seam: it ends as it began, and its last turn provokes its first.
-7. Every seed gives a whole final, and the same seed always gives the same one.
+7. Every seed gives a whole final, and the same seed and booking always give the same file.
 8. Any inches or percentage that a caption credits to a sleeper is the figure that the scoreboard shows for them when that play has landed. It's their whole figure, and not its rise.
 9. No play before the heave is called at as many inches as the heave.
 10. Whatever else a caption reports is seen to happen in that play: who rolls, strikes or is struck, who is bared and how many, and whose knee comes up.
+11. Every booking that isn't refused is honored, on every seed: its guests are in the bed, and its champion heaves.
+12. A booked final keeps every rule that any final keeps.
+13. A name is only ever text, and always stands for the same sleeper.
 
 ## Other rules
 - The spec's "decisive roll" and "decisive heave" are one move, which slows as it happens and is then replayed.
 - The tinker and the magistrate are in every bed.
+- Two seeds may share a contest.
+- Figures are measured at the chin, so they leave out the cloth over a raised knee.
 - Someone is left out when no more than half of their berth is covered.
 - Of those left out, the one with the least patience left acts first. If they can't get at the hem,
   they strike their neighbor instead. If they can do neither, they wait and the next one acts.
+  Someone who is left out may wait all night.
 - Someone who has just turned may lash out ahead of them, even if they could have rolled. Whether
   it's an elbow or a cold foot is their habit.
 - Cloth only winds on or off a sleeper while they turn. So if a strike's victim is wound in the
@@ -45,3 +40,22 @@
   edge from the champion starts the squeeze, and the other four are bumped into it one by one.
   Anyone who already faces the right way rocks into the next, and settles back.
 - The loop opens just after the knee, so a viewer that can't animate shows five covered and one cold.
+
+### Bookings
+- A booking has room for four besides the tinker and the magistrate, counting its champion. The
+  order of its options doesn't matter.
+- If the seed's own final has the booked guests and any booked champion, its berths, plays and
+  figures are kept. With no booking, the file is byte for byte what it was before there were any.
+- Otherwise the booking gets another night. Only there, an ordinary roll may wind 20, 25, 30, 35 or
+  40 inches, whatever the sleeper's habit.
+- Each booking takes under three seconds, and seeds 0 to 19 give it at least five different nights.
+
+### Names
+- Spaces at a name's ends are dropped. It then has 1 to 12 code points, and no control character. It
+  isn't a role or another guest's name, ignoring the case of A to Z.
+- A name is shown as typed. It replaces the role on the headboard, on the possession bar and in the
+  commentary. It heads the name caption, followed by "the poet · " and the habit.
+- No line calls a named sleeper he or she, or the like.
+- Even the widest names stay readable and inside their plates and shares, and no caption reaches the
+  view from the footboard.
+- Naming a guest never changes a berth, a play or a figure.

@@ -2,7 +2,7 @@
 import random
 import ./blanket { Berth, Blanket, Side, inch }
 import ./cast { Cast, Guest }
-import ./plays { Bed, Play }
+import ./plays { Bed, Play, Winds }
 
 pub type Night {
   pub readonly guests: Cast,
@@ -64,6 +64,9 @@ spec fn is_contested(play: Play) -> Bool {
   play.move is :roll | :elbow | :cold_foot | :heave and play.after.cloth.pitch == blanket.sprawled
 }
 
+// How many inches an ordinary roll winds: the sleeper's usual number, or any of `plays.all_winds`.
+type Rolling = by_habit | freely
+
 // How often someone who has just turned lashes out, if there's anyone to hit.
 const chance_of_a_strike = 0.6
 
@@ -98,8 +101,15 @@ fn search(edit rng: random.Rng, attempts: Size) -> Night? {
 
 fn attempt(edit rng: random.Rng) -> Night? {
   guests = cast.draw(edit rng)
+  play_out(edit rng, guests, :by_habit)
+}
+
+// One night with these guests in these berths, or none if it isn't fit to be the final.
+fn play_out(edit rng: random.Rng, guests: Cast, rolling: Rolling) -> Night? {
+  claim if result is some(night) { night.guests == guests }
+
   bare_side = Side.all[rng.below(2)]
-  var played = try contest(edit rng, guests, plays.opening(bare_side))
+  var played = try contest(edit rng, guests, plays.opening(bare_side), rolling)
   if not is_varied(played) or is_upstaged(played) { return none }
 
   creep_play = try played.find_last_where(play => {
@@ -123,7 +133,7 @@ fn attempt(edit rng: random.Rng) -> Night? {
 }
 
 // The plays up to and including the heave, or none if play stalls or drags on.
-fn contest(edit rng: random.Rng, guests: Cast, opening: Bed) -> List<Play>? {
+fn contest(edit rng: random.Rng, guests: Cast, opening: Bed, rolling: Rolling) -> List<Play>? {
   proved require opening == plays.opening(:left) or opening == plays.opening(:right)
   claim if result is some(played) {
     7 <= played.size <= 9
@@ -148,7 +158,8 @@ fn contest(edit rng: random.Rng, guests: Cast, opening: Bed) -> List<Play>? {
       none
     }
 
-    play = retort else (try crack(bed, guests, waited, may_heave: played.size >= 6))
+    choices: [Winds; 5]? = if rolling is :freely { shuffled_winds(edit rng) } else { none }
+    play = retort else (try crack(bed, guests, waited, may_heave: played.size >= 6, choices))
     played.push(play)
     if play.move is :heave { return played }
 
@@ -160,6 +171,12 @@ fn contest(edit rng: random.Rng, guests: Cast, opening: Bed) -> List<Play>? {
   }
 
   none
+}
+
+fn shuffled_winds(edit rng: random.Rng) -> [Winds; 5] {
+  var choices = plays.all_winds
+  rng.shuffle(edit choices)
+  choices
 }
 
 // The last sleeper to turn flings out a limb, though nobody strikes straight back.
@@ -178,7 +195,13 @@ fn lash_out(edit rng: random.Rng, guests: Cast, last: Play) -> Play? {
 // Of those who are left out, the one with the least patience left acts. They roll if they can get
 // at the hem, and otherwise take it out on their neighbor. Each play that they've `waited` through
 // costs them a second of patience.
-fn crack(bed: Bed, guests: Cast, waited: [Size; 6], may_heave: Bool = false) -> Play? {
+fn crack(
+  bed: Bed,
+  guests: Cast,
+  waited: [Size; 6],
+  may_heave: Bool = false,
+  choices: [Winds; 5]? = none,
+) -> Play? {
   claim if result is some(play) {
     play.before == bed
       and bed.cloth.leaves_out(play.actor)
@@ -193,9 +216,20 @@ fn crack(bed: Bed, guests: Cast, waited: [Size; 6], may_heave: Bool = false) -> 
 
   for who in bed.left_out().sorted_by(berth => guests[berth].patience - waited[berth]) {
     if may_heave and plays.heave(bed, guests, who) is some(play) { return play }
-    if plays.roll(bed, guests, who) is some(play) { return play }
+    if first_roll(bed, guests, who, choices) is some(play) { return play }
     inward = blanket.nearer_side(who).opposite()
     if plays.strike(bed, guests, who, inward) is some(play) { return play }
+  }
+
+  none
+}
+
+// Winds the first of the choices that frees the hem, so nobody waits who could have rolled further.
+// With no choices, the sleeper goes by habit.
+fn first_roll(bed: Bed, guests: Cast, who: Berth, choices: [Winds; 5]?) -> Play? {
+  lengths = choices else return plays.roll(bed, guests, who)
+  for winds in lengths {
+    if plays.roll(bed, guests, who, winds) is some(play) { return play }
   }
 
   none

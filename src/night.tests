@@ -131,3 +131,35 @@ test "at least one attempt in a thousand is fit to be the final" {
 
   expect finals >= 100
 }
+
+fn inches_wound(play: Play) -> Int { play.after.cloth.hem(play.toward).wound / inch }
+
+test "in a seed's own final, every roll goes by the sleeper's habit" {
+  for_many_nights(night => {
+    for play in night.plays {
+      if play.move is :roll { expect inches_wound(play) == night.guests[play.actor].winds }
+    }
+  })
+}
+
+test "a sleeper who rolls freely winds 20, 25, 30, 35 or 40 inches" {
+  guests: Cast = [:tinker, :sailor, :friar, :widow, :magistrate, :baker]
+  var rng = random.new(1), wound = Set<Int>()
+  for _ in 0..20_000 {
+    night = play_out(edit rng, guests, :freely) else continue
+    for play in night.plays {
+      if play.move is :roll and play.actor == 0 { wound.add(inches_wound(play)) }
+    }
+  }
+
+  expect wound == Set.of([20, 25, 30, 35, 40])
+}
+
+test "a free roller passes over a length that wouldn't unwind the other end" {
+  guests: Cast = [:tinker, :sailor, :friar, :widow, :magistrate, :baker]
+  bed = (plays.roll(plays.opening(:left), guests, 0, 40) else panic("the tinker can roll")).after
+
+  // The hem is right at the widow's hand, so it takes all 40 inches to unwind the tinker.
+  expect plays.roll(bed, guests, 3, 35) is none
+  expect first_roll(bed, guests, 3, [20, 25, 35, 40, 30])?.score() == 50
+}

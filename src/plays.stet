@@ -7,6 +7,10 @@ const quarter_girth = 10 * inch  // the cloth that a quarter turn winds or unwin
 const elbow_drag = 10 * inch
 const flinch_drag = 5 * inch  // for each sleeper whom a cold foot sets off
 
+// The inches that an ordinary roll winds round the roller.
+pub type Winds = Int where 20 <= it <= 40
+pub const all_winds: [Winds; 5] = [20, 25, 30, 35, 40]
+
 // Counts quarter turns to the right: 0 is on the back, and 2 is face down.
 pub type Facing = Int where 0 <= it <= 3
 
@@ -179,8 +183,9 @@ spec fn can_wind(cloth: Blanket, actor: Berth, wound: Int) -> Bool {
   cloth.pitch == sprawled and near.wound == 0 and 0 <= gap <= 30 * inch and gap + wound >= far.wound
 }
 
-pub fn roll(bed: Bed, guests: Cast, actor: Berth) -> Play? {
-  claim (result is not none) == can_wind(bed.cloth, actor, guests[actor].winds * inch)
+// An ordinary roll, which winds what the sleeper's habit says unless it's given other inches.
+pub fn roll(bed: Bed, guests: Cast, actor: Berth, winds: Winds? = none) -> Play? {
+  claim (result is not none) == can_wind(bed.cloth, actor, (winds else guests[actor].winds) * inch)
   claim if result is some(play) {
     play.move is :roll and play.actor == actor and play.before == bed
   }
@@ -190,7 +195,7 @@ pub fn roll(bed: Bed, guests: Cast, actor: Berth) -> Play? {
   // No ordinary roll matches the heave.
   claim if result is some(play) { play.score() < 60 }
 
-  wind_up(bed, guests, :roll, actor, guests[actor].winds * inch)
+  wind_up(bed, guests, :roll, actor, (winds else guests[actor].winds) * inch)
 }
 
 // The decisive roll, which winds up half the blanket. It takes the room at the edge of the bed.

@@ -9,6 +9,12 @@ test "whoever is left out rolls, and bares the far side" {
   expect first_roll().newly_bared() == [4, 5]
 }
 
+test "a roll can wind more or less than the sleeper's habit" {
+  expect first_roll().score() == 40
+  expect all_winds.map(winds => roll(opening(:left), guests, 0, winds)?.score())
+    == [30, 35, 40, 45, 50]
+}
+
 test "nobody rolls while they're covered" {
   expect roll(opening(:left), guests, each(1..6)) is none
 }

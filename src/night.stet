@@ -1,6 +1,7 @@
 // Plays out one night from a seed. The sleepers' habits decide most of it.
 import random
 import ./blanket { Berth, Blanket, Side, inch }
+import ./booking { Booking, Lineup }
 import ./cast { Cast, Guest }
 import ./plays { Bed, Play, Winds }
 
@@ -48,6 +49,9 @@ pub type Night {
   claim @guests.find(:magistrate) is some(magistrate)
     and @plays.get(@creep_play) is some(play)
     and creeping_hem(play, magistrate) is not none
+
+// The sleeper who heaves.
+pub fn Night.champion(self) -> Guest { @guests[@plays[@plays.size - 3].actor] }
 
 spec fn all_fit(cloth: Blanket) -> Bool {
   every who in 0..6 { not cloth.leaves_out(who) }
@@ -102,6 +106,40 @@ fn search(edit rng: random.Rng, attempts: Size) -> Night? {
 fn attempt(edit rng: random.Rng) -> Night? {
   guests = cast.draw(edit rng)
   play_out(edit rng, guests, :by_habit)
+}
+
+// The hardest lineup takes about 35,000 attempts on average. This many take under a second.
+const max_booked_attempts = 400_000
+
+// The seed's own final if it suits the booking, and otherwise another night that does.
+pub fn book(edit rng: random.Rng, wanted: Booking, attempts: Size = max_booked_attempts) -> Night {
+  own = stage(edit rng)
+  if own.suits(wanted) { return own }
+
+  lineup = wanted.fill(edit rng)
+  search_for(edit rng, lineup, attempts) else reserve_for(lineup)
+}
+
+fn Night.suits(self, wanted: Booking) -> Bool {
+  wanted.others.all(guest => @guests.has(guest))
+    and (wanted.champion is none or wanted.champion == @champion())
+}
+
+// The night for a seed whose search gives up. It doesn't depend on the seed, so a test can try it
+// for every lineup that there is.
+fn reserve_for(lineup: Lineup) -> Night {
+  var rng = random.new(0)
+  search_for(edit rng, lineup, max_booked_attempts) else panic("every lineup has a night")
+}
+
+fn search_for(edit rng: random.Rng, lineup: Lineup, attempts: Size) -> Night? {
+  for _ in 0..attempts {
+    guests = lineup.draw_berths(edit rng)
+    night = play_out(edit rng, guests, :freely) else continue
+    if night.champion() == lineup.champion { return night }
+  }
+
+  none
 }
 
 // One night with these guests in these berths, or none if it isn't fit to be the final.

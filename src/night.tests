@@ -163,3 +163,85 @@ test "a free roller passes over a length that wouldn't unwind the other end" {
   expect plays.roll(bed, guests, 3, 35) is none
   expect first_roll(bed, guests, 3, [20, 25, 35, 40, 30])?.score() == 50
 }
+
+fn booked(guests: [Guest], champion: Guest? = none) -> Booking {
+  Booking.of(guests, champion) else panic("there's room")
+}
+
+fn night_of(seed: Int, wanted: Booking = booking.nobody) -> Night {
+  var rng = random.new(seed)
+  book(edit rng, wanted)
+}
+
+fn heaver(night: Night) -> Guest? {
+  night.plays.first_where(play => play.move is :heave).map(play => night.guests[play.actor])
+}
+
+test "a booking's guests are in the bed, and its champion heaves" (
+  seed: Int,
+  guests: [Guest; 3],
+  champion: Guest?,
+) {
+  night = night_of(seed, booked(guests, champion))
+  expect Set.of(night.guests).size == 6 and guests.all(guest => night.guests.has(guest))
+  expect champion is none or heaver(night) == champion
+}
+
+test "a booking that the seed's own final suits keeps it" (seed: Int) {
+  var rng = random.new(seed)
+  own = stage(edit rng)
+  expect night_of(seed, booked(own.guests[..each(0..=6)], each(none, heaver(own)))) == own
+}
+
+test "booking more of a booked night's own six keeps that night" (
+  seed: Int,
+  guest: Guest,
+  champion: Guest?,
+) {
+  night = night_of(seed, booked([guest], champion))
+  more = [guest] + night.guests[..each(1, 3, 6)]
+  expect night_of(seed, booked(more, each(champion, heaver(night)))) == night
+}
+
+// Any four guests, with any of the six as champion.
+fn full_bookings() -> List<Booking> {
+  others = Guest.all.filter(guest => guest is not :tinker | :magistrate)
+  var bookings = List<Booking>()
+  for bits in 0..1024 {
+    four = others.filter(guest => (bits >> (Int(guest) - 2)) & 1 == 1)
+    if four.size != 4 { continue }
+    for champion in four + [:tinker, :magistrate] { bookings.push(booked(four, champion)) }
+  }
+
+  bookings
+}
+
+test "a booking whose search gives up falls back on its reserve" {
+  wanted = booked([:drover, :poet, :duchess, :widow], :widow)
+  var rng = random.new(1)
+  night = book(edit rng, wanted, attempts: 0)
+  expect night == reserve_for(wanted.fill(edit rng)) and night != night_of(1, wanted)
+}
+
+test "every lineup has a reserve night" {
+  set_time_limit(120s)
+  expect full_bookings().size == 1260
+  for wanted in full_bookings() {
+    var rng = random.new(1)
+    night = reserve_for(wanted.fill(edit rng))
+    expect heaver(night) == wanted.champion and wanted.others.all(guest => night.guests.has(guest))
+  }
+}
+
+// With four cold feet booked, the magistrate has the only elbow. Those nights are the rarest.
+test "seeds 0 to 19 give even the hardest bookings at least five different contests" {
+  set_time_limit(120s)
+  feet: List<Guest> = [:widow, :drover, :poet, :duchess, :astronomer]
+  absent = each(Guest.widow, :drover)
+  wanted = booked(feet.filter(guest => guest != absent), :astronomer)
+  contests = List.filled_by(20, seed => {
+    night_of(seed, wanted).plays.map(play => (play.move, play.length))
+  })
+
+  expect Set.of(contests).size >= 5
+}

@@ -1,0 +1,62 @@
+// Who has been asked for in the bed, and who takes the places that are left.
+import random
+import ./cast { Cast, Guest }
+
+// The places that the tinker and the magistrate leave.
+const room = 4
+
+pub type Booking {
+  // those who are booked, besides the tinker and the magistrate
+  pub readonly others: List<Guest> = [],
+  pub readonly champion: Guest? = none,
+}
+  claim @others.size <= 4 and not @others.has(:tinker) and not @others.has(:magistrate)
+  claim if @champion is some(guest) { guest is :tinker | :magistrate or @others.has(guest) }
+
+// The booking of a final that's left to its seed.
+pub const nobody = Booking {}
+
+// Returns none if there isn't room for them all. Their order makes no difference.
+pub fn Booking.of(guests: [Guest], champion: Guest? = none) -> Booking? {
+  claim if result is some(booking) {
+    booking.champion == champion
+      and every guest in guests { guest is :tinker | :magistrate or booking.others.has(guest) }
+  }
+
+  others = Guest.all.filter(guest => {
+    guest is not :tinker | :magistrate and (guests.has(guest) or champion == guest)
+  })
+
+  if others.size > room { return none }
+  Booking { others, champion }
+}
+
+// A booking with nothing left open: the champion, and the other five in the order of their table.
+pub data Lineup { champion: Guest, rivals: List<Guest> } where rivals.size == 5
+
+// What's drawn here doesn't depend on the booking. So booking someone whom the seed would have
+// supplied anyway, as one must to name them, gives the same lineup.
+pub fn Booking.fill(self, edit rng: random.Rng) -> Lineup {
+  var waiting = copy Guest.all[..]
+  rng.shuffle(edit waiting)
+  favorite = rng.below(6)
+
+  var others = @others
+  for guest in waiting {
+    if others.size < room and guest is not :tinker | :magistrate { others.push_unique(guest) }
+  }
+
+  six = Guest.all.filter(guest => guest is :tinker | :magistrate or others.has(guest))
+  champion = @champion else six[favorite]
+  Lineup { champion, rivals: six.filter(guest => guest != champion) }
+}
+
+// Any berths that have the champion at an edge, since that's where a heave comes from.
+pub fn Lineup.draw_berths(self, edit rng: random.Rng) -> Cast {
+  claim result.has(@champion) and every guest in @rivals { result.has(guest) }
+
+  var guests = @rivals
+  rng.shuffle(edit guests)
+  guests.insert(5 * rng.below(2), @champion)
+  guests
+}

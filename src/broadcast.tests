@@ -1,8 +1,9 @@
 import random
+import ./samples { Kind }
 
 fn show_of(seed: Int) -> Broadcast {
   var rng = random.new(seed)
-  Broadcast(night.stage(edit rng))
+  Broadcast(samples.stage(edit rng, each(Kind.all)))
 }
 
 test "the heave slows down, and its replay is slower still" (seed: Int) {

@@ -61,7 +61,7 @@ fn Commentator.call_roll(edit self, show: Broadcast, act: Act) {
     start = motion.ankle_seconds
   }
 
-  // A sleeper always rolls to the same figure, so two rolls use up all of their own lines.
+  // Two rolls to the same figure use up all of a sleeper's own lines.
   (inches, casualties) = (act.play.score(), @casualties(act.play))
   earlier_rolls = show.night.plays[..@act].count(play => play.move is :roll and play.actor == who)
   if earlier_rolls < 2 {

@@ -1,18 +1,20 @@
 import ./animation { frames_per_second }
 import ./cast { Cast, Guest }
+import ./samples { Kind }
 import ./witness { Witness, cold_in }
 
-fn final_of(seed: Int) -> (Broadcast, List<Caption>) {
+fn final_of(seed: Int, kind: Kind = :own) -> (Broadcast, List<Caption>) {
   var rng = random.new(seed)
-  show = Broadcast(night.stage(edit rng))
+  show = Broadcast(samples.stage(edit rng, kind))
   captions = write(rng, show)
   (show, captions)
 }
 
 test "every caption comes up in order, fits the screen, and stays long enough to read" {
   set_time_limit(120s)
+  kind = each(Kind.all)
   for seed in 0..150 {
-    (show, captions) = final_of(seed)
+    (show, captions) = final_of(seed, kind)
     var starts = captions.map(caption => {
       show.frames.find_where(frame => caption.is_due(frame))
         else panic("never shown: {caption.words}")
@@ -40,7 +42,7 @@ fn Caption.numbers(self) -> List<Int> {
 }
 
 test "a caption's number is its sleeper's figure once the play has landed" (seed: Int) {
-  (show, captions) = final_of(seed)
+  (show, captions) = final_of(seed, each(Kind.all))
   for caption in captions {
     // A figure that was spelled out would get past this test.
     expect caption.numbers().is_empty()
@@ -56,7 +58,7 @@ test "a caption's number is its sleeper's figure once the play has landed" (seed
 }
 
 test "no play before the heave is called at as many inches" (seed: Int) {
-  (show, captions) = final_of(seed)
+  (show, captions) = final_of(seed, each(Kind.all))
   heave = show.night.plays.find_where(play => play.move is :heave) else panic("there's a heave")
   called = captions.filter(caption => caption.act == heave).flat_map(caption => caption.numbers())
   expect called == [60]
@@ -67,9 +69,10 @@ test "no play before the heave is called at as many inches" (seed: Int) {
 
 test "at least a third of rolls are called with their inches" {
   set_time_limit(120s)
+  kind = each(Kind.all)
   var rolls = 0, with_inches = 0
   for seed in 0..40 {
-    calls = roll_calls(seed)
+    calls = roll_calls(seed, kind)
     rolls += calls.size
     with_inches += calls.count(call => call.contains(" inches"))
   }
@@ -79,8 +82,8 @@ test "at least a third of rolls are called with their inches" {
 
 fn Caption.first_sentence(self) -> Text { @words.cut('.').0 }
 
-fn roll_calls(seed: Int) -> List<Text> {
-  (show, captions) = final_of(seed)
+fn roll_calls(seed: Int, kind: Kind = :own) -> List<Text> {
+  (show, captions) = final_of(seed, kind)
   captions
     .filter(caption => {
       act = show.acts[caption.act]
@@ -90,7 +93,7 @@ fn roll_calls(seed: Int) -> List<Text> {
 }
 
 test "no two rolls get the same call" (seed: Int) {
-  calls = roll_calls(seed)
+  calls = roll_calls(seed, each(Kind.all))
   expect calls.size >= 3 and Set.of(calls).size == calls.size
 }
 
@@ -105,7 +108,7 @@ test "the wait before a sleeper's third roll gets a new line" {
 }
 
 test "no caption is said twice in a night" {
-  (_, captions) = final_of(each(0..300))
+  (_, captions) = final_of(each(0..300), each(Kind.all))
   expect Set.of(captions.map(caption => caption.words)).size == captions.size
 }
 
@@ -264,7 +267,7 @@ expect unsupported("The poet finds the friar’s ribs.", ["the friar finds the p
 
 // A new line that names or counts anyone fails here, until a phrase above says when it's true.
 fn false_reports(seed: Int) -> List<Text> {
-  (show, captions) = final_of(seed)
+  (show, captions) = final_of(seed, each(Kind.all))
   guests = show.night.guests
   wrong = captions.filter(caption => {
     seen = Witness(show, caption.act)

@@ -1,8 +1,9 @@
 import random
+import ./samples { Kind }
 
-fn acts_of(seed: Int) -> List<Act> {
+fn acts_of(seed: Int, kind: Kind = :own) -> List<Act> {
   var rng = random.new(seed)
-  acts(night.stage(edit rng))
+  acts(samples.stage(edit rng, kind))
 }
 
 fn Figure.numbers(self) -> List<F64> {
@@ -10,8 +11,9 @@ fn Figure.numbers(self) -> List<F64> {
 }
 
 test "nothing jumps from one play to the next, or from the last to the first" {
+  kind = each(Kind.all)
   for seed in 0..200 {
-    all = acts_of(seed)
+    all = acts_of(seed, kind)
     for at, act in all {
       next = all[(at + 1) % all.size]
       expect act.cloth(0.0) == act.play.before.cloth
@@ -27,7 +29,7 @@ test "nothing jumps from one play to the next, or from the last to the first" {
 }
 
 test "the cause is on show before anyone turns" (seed: Int) {
-  for act in acts_of(seed) {
+  for act in acts_of(seed, each(Kind.all)) {
     for who in blanket.berths {
       expect act.figure(who, act.lead).angle == act.figure(who, 0.0).angle
     }
@@ -50,8 +52,9 @@ fn Act.spin(self, who: Berth, time: F64) -> F64 {
 
 // A cause that has passed by the time of its turn can't be seen to cause it.
 test "each turn's own cause is at work as it starts" {
+  kind = each(Kind.all)
   for seed in 0..200 {
-    for act in acts_of(seed) {
+    for act in acts_of(seed, kind) {
       for index, turn in act.play.turns {
         (start, _) = act.turn_time(index)
         expect act.figure(turn.who, start - 0.01).angle == act.figure(turn.who, 0.0).angle
@@ -89,8 +92,9 @@ test "no cloth winds round a cold foot's third victim until they turn" {
 }
 
 test "cloth only winds on or off a sleeper who is turning that way" {
+  kind = each(Kind.all)
   for seed in 0..200 {
-    for act in acts_of(seed) {
+    for act in acts_of(seed, kind) {
       for frame in 1..(act.duration() * 20.0).to_int_clamped(1, 1000) {
         time = F64(frame) * 0.05
         (before, after) = (act.cloth(time - 0.05), act.cloth(time))

@@ -1,9 +1,12 @@
 // These judge a night by the spec's words, from the beds before and after each play.
+import ./samples { Kind }
 
-fn for_many_nights(check: fn(Night)) {
+fn for_many_nights(check: fn(Night)) { for_nights_of(each(Kind.all), check) }
+
+fn for_nights_of(kind: Kind, check: fn(Night)) {
   for seed in 0..300 {
     var rng = random.new(seed)
-    check(stage(edit rng))
+    check(samples.stage(edit rng, kind))
   }
 }
 
@@ -69,7 +72,7 @@ test "nobody turns without a cause that's next to them" {
 
 test "every night has the moments that the spec names" (seed: Int) {
   var rng = random.new(seed)
-  night = stage(edit rng)
+  night = samples.stage(edit rng, each(Kind.all))
   for move in plays.Move.all { expect night.plays.any(play => play.move == move) }
   expect night.plays.count(play => play.move is :heave) == 1
 
@@ -92,13 +95,15 @@ fn patience_left(night: Night, at: Size, who: Berth) -> Int {
 }
 
 test "nobody rolls ahead of a cold sleeper who has less patience left, and could act" {
-  for_many_nights(night => {
+  kind = each(Kind.all)
+  for_nights_of(kind, night => {
     for at, play in night.plays {
       if play.move is not :roll | :heave { continue }
       for who in blanket.berths {
         is_keener = patience_left(night, at, who) < patience_left(night, at, play.actor)
         if not is_cold(play.before, who) or not is_keener { continue }
         expect plays.roll(play.before, night.guests, who) is none
+        expect kind is :own or plays.roll(play.before, night.guests, who, 40) is none
         expect plays.strike(play.before, night.guests, who, if who < 3 { :right } else { :left })
           is none
       }
@@ -135,7 +140,7 @@ test "at least one attempt in a thousand is fit to be the final" {
 fn inches_wound(play: Play) -> Int { play.after.cloth.hem(play.toward).wound / inch }
 
 test "in a seed's own final, every roll goes by the sleeper's habit" {
-  for_many_nights(night => {
+  for_nights_of(:own, night => {
     for play in night.plays {
       if play.move is :roll { expect inches_wound(play) == night.guests[play.actor].winds }
     }

@@ -1,9 +1,9 @@
 import random
-import ../night
+import ../samples { Kind }
 
 test "whoever acts is touching what they move" (seed: Int) {
   var rng = random.new(seed)
-  show = Broadcast(night.stage(edit rng))
+  show = Broadcast(samples.stage(edit rng, each(Kind.all)))
   for at, act in show.acts {
     frame = show.frame_at(at, act.lead)
     (who, side) = (act.play.actor, act.play.toward)

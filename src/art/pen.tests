@@ -1,8 +1,9 @@
 import random
+import ../samples { Kind }
 
 test "the pen stays in the picture, wherever the camera goes" (seed: Int) {
   var rng = random.new(seed)
-  show = Broadcast(night.stage(edit rng))
+  show = Broadcast(samples.stage(edit rng, each(Kind.all)))
   for stroke in strokes(show) {
     finished = show.frames.filter(frame => {
       frame.act == stroke.act

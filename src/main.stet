@@ -1,18 +1,38 @@
 import cli
 import io
 import ./picture
+import ./request
 
 // Covers a night in a crowded inn bed as a championship final, in one looping SVG.
 data Options {
   seed: Int,       // a whole number; the same one always gives the same night
   out: cli.File?,  // save the SVG here, instead of printing it
+
+  // put this sleeper in the bed: tinker, magistrate, widow, friar, sailor, midwife, drover, poet,
+  // sergeant, baker, duchess or astronomer. There's room for four besides the first two
+  guests: List<Text>,
+
+  // make this sleeper heave, and put them in the bed if no --guest does
+  champion: Text?,
 }
 
-Options is cli.Cli { seed as "SEED", out as "-o --out FILE" }
+Options is cli.Cli {
+  seed as "SEED", out as "-o --out FILE", guests as "--guest ROLE", champion as "--champion ROLE"
+}
 
 fn main() -> u8 {
   options = cli.read<Options>("sleepers") catch e { return cli.report(e) }
-  svg = picture.of_seed(options.seed)
+
+  // cli keeps only the last of a repeated option, and a List's help would invite more than one.
+  if Env.args().count(word => word.cut('=').0 == "--champion") > 1 {
+    return cli.report(cli.invalid("sleepers", "there can only be one --champion"))
+  }
+
+  booking = request.parse(options.guests, options.champion) catch e {
+    return cli.report(cli.invalid("sleepers", e.message()))
+  }
+
+  svg = picture.of_seed(options.seed, booking)
   io.save_or_print(options.out?.path(), add => add(svg)) catch e {
     return io.report(1, "sleepers: {e}")
   }

@@ -1,5 +1,6 @@
 // These tests run the real main on a simulated machine.
-import server/scenarios { CommandResult, read_file, run_command }
+import server/scenarios { CommandResult, read_file, run_command, write_file }
+import ./cast { Guest }
 
 fn with_tool(scene: fn()) { scenarios.run(main, autostart: false, scene) }
 
@@ -19,6 +20,53 @@ test "a seed that's missing or isn't a whole number is refused" with scenarios {
     for arguments in ["", "moon", "1.5", "9223372036854775808"] {
       refused = run_command(arguments)
       expect refused.exit_code == 2 and refused.stdout == "" and refused.stderr.contains("SEED")
+    }
+  })
+}
+
+test "a booking gives the same SVG, whatever the order of its options" with scenarios {
+  set_time_limit(120s)
+  with_tool(() => {
+    printed = run_command("7 --guest drover --guest poet --guest duchess --champion astronomer")
+    expect printed.exit_code == 0 and printed.stderr == ""
+    for role in ["DROVER", "POET", "DUCHESS", "ASTRONOMER", "TINKER", "MAGISTRATE"] {
+      expect printed.stdout.contains(">{role}</text>")
+    }
+
+    expect run_command("--champion astronomer --guest duchess 7 --guest poet --guest drover")
+      == printed
+  })
+}
+
+const refusals: List<(Text, Text)> = [
+  ("--guest widow --guest friar --guest sailor --guest midwife --champion poet", "room for four"),
+  ("--guest plumber", "plumber"),
+  ("--guest poet --guest poet", "more than one --guest"),
+  ("--champion poet --champion widow", "one --champion"),
+  ("--champion=poet --champion=poet", "one --champion"),
+]
+
+test "a booking that's refused says why, and writes nothing" with scenarios {
+  with_tool(() => {
+    write_file("final.svg", "last night's")
+    for (arguments, reason) in refusals {
+      for output in ["", "-o final.svg"] {
+        refused = run_command("4 {arguments} {output}")
+        expect refused.exit_code == 2 and refused.stdout == "" and refused.stderr.contains(reason)
+        expect read_file("final.svg") == "last night's"
+      }
+    }
+  })
+}
+
+test "the help lists all twelve roles, and so does the refusal of any other" with scenarios {
+  with_tool(() => {
+    for listing in [
+      run_command("--help").stdout,
+      run_command("4 --guest plumber").stderr,
+      run_command("4 --champion plumber").stderr,
+    ] {
+      expect Guest.all.all(guest => listing.contains(guest.name))
     }
   })
 }

@@ -8,6 +8,7 @@ import ./art/pen
 import ./art/scoreboard
 import ./art/sleepers
 import ./art/titles
+import ./booking { Booking }
 import ./broadcast { Broadcast }
 import ./commentary
 import ./curves { Point }
@@ -15,10 +16,10 @@ import ./night
 
 const room: Html = embed "art/room.svg"
 
-// It uses no clock, file or outside randomness, so a seed always gives the same final.
-pub fn of_seed(seed: Int) -> Text uses markup.any_html {
+// It uses no clock, file or outside randomness, so a seed and a booking always give the same final.
+pub fn of_seed(seed: Int, wanted: Booking) -> Text uses markup.any_html {
   var rng = random.new(seed)
-  show = Broadcast(night.stage(edit rng))
+  show = Broadcast(night.book(edit rng, wanted))
   scene = Html.join([
     room,
     scoreboard.nameplates(show),

@@ -1,0 +1,34 @@
+// Reads the options that book the bed, and says why if they can't be granted.
+import system
+import ./booking { Booking }
+import ./cast { Guest }
+
+pub type Refusal = unknown_role(Text) | booked_twice(Guest) | no_room
+
+pub fn Refusal.message(self) -> LogLine {
+  match self {
+    :unknown_role(word) => "there's no role {word}. The roles are {all_roles()}"
+    :booked_twice(guest) => "the {guest.name} is in more than one --guest"
+    :no_room =>
+      "there's only room for four besides the tinker and the magistrate, counting the champion"
+  }
+}
+
+fn all_roles() -> LogLine {
+  system.unquoted_line(Guest.all.map(guest => guest.name).join(", "))
+}
+
+// Takes the value of each `--guest`, and of any `--champion`.
+pub fn parse(entries: [Text], champion_role: Text? = none) -> Booking {
+  var guests = List<Guest>()
+  for entry in entries {
+    guest = role(entry)
+    if guests.has(guest) { fail Refusal.booked_twice(guest) }
+    guests.push(guest)
+  }
+
+  champion: Guest? = if champion_role is some(word) { role(word) } else { none }
+  Booking.of(guests, champion) else fail Refusal.no_room
+}
+
+fn role(word: Str) -> Guest { Guest.from_name(word) else fail Refusal.unknown_role(word) }

@@ -9,7 +9,8 @@ data Options {
   out: cli.File?,  // save the SVG here, instead of printing it
 
   // put this sleeper in the bed: tinker, magistrate, widow, friar, sailor, midwife, drover, poet,
-  // sergeant, baker, duchess or astronomer. There's room for four besides the first two
+  // sergeant, baker, duchess or astronomer. There's room for four besides the first two. A name has
+  // 1 to 12 characters
   guests: List<Text>,
 
   // make this sleeper heave, and put them in the bed if no --guest does
@@ -17,7 +18,10 @@ data Options {
 }
 
 Options is cli.Cli {
-  seed as "SEED", out as "-o --out FILE", guests as "--guest ROLE", champion as "--champion ROLE"
+  seed as "SEED",
+  out as "-o --out FILE",
+  guests as "--guest ROLE[=NAME]",
+  champion as "--champion ROLE"
 }
 
 fn main() -> u8 {
@@ -28,11 +32,11 @@ fn main() -> u8 {
     return cli.report(cli.invalid("sleepers", "there can only be one --champion"))
   }
 
-  booking = request.parse(options.guests, options.champion) catch e {
+  wanted = request.parse(options.guests, options.champion) catch e {
     return cli.report(cli.invalid("sleepers", e.message()))
   }
 
-  svg = picture.of_seed(options.seed, booking)
+  svg = picture.of_seed(options.seed, wanted.booking, wanted.names)
   io.save_or_print(options.out?.path(), add => add(svg)) catch e {
     return io.report(1, "sleepers: {e}")
   }

@@ -40,7 +40,12 @@ test "a booking gives the same SVG, whatever the order of its options" with scen
 
 const refusals: List<(Text, Text)> = [
   ("--guest widow --guest friar --guest sailor --guest midwife --champion poet", "room for four"),
-  ("--guest plumber", "plumber"),
+  ("--guest plumber=Sam", "plumber"),
+  ("--guest poet=", "empty"),
+  ("--guest 'poet=Bartholomew X'", "more than 12"),
+  ("--guest 'poet=Sa\tm'", "control character"),
+  ("--guest poet=Widow", "is a role"),
+  ("--guest poet=Sam --guest 'baker= SAM '", "another guest's name"),
   ("--guest poet --guest poet", "more than one --guest"),
   ("--champion poet --champion widow", "one --champion"),
   ("--champion=poet --champion=poet", "one --champion"),
@@ -68,5 +73,14 @@ test "the help lists all twelve roles, and so does the refusal of any other" wit
     ] {
       expect Guest.all.all(guest => listing.contains(guest.name))
     }
+  })
+}
+
+test "a name is on the plate and the bar in place of the role, as plain text" with scenarios {
+  set_time_limit(120s)
+  with_tool(() => {
+    svg = run_command("4 --guest 'baker=<b>&' --guest tinker=Zoë").stdout
+    expect svg.count(">&lt;b&gt;&amp;</text>") == 2 and svg.count(">Zoë</text>") == 2
+    expect not svg.contains("<b>") and not svg.contains(">BAKER<") and not svg.contains(">TINKER<")
   })
 }

@@ -12,17 +12,18 @@ import ./booking { Booking }
 import ./broadcast { Broadcast }
 import ./commentary
 import ./curves { Point }
+import ./names { Names }
 import ./night
 
 const room: Html = embed "art/room.svg"
 
 // It uses no clock, file or outside randomness, so a seed and a booking always give the same final.
-pub fn of_seed(seed: Int, wanted: Booking) -> Text uses markup.any_html {
+pub fn of_seed(seed: Int, wanted: Booking, names: Names) -> Text uses markup.any_html {
   var rng = random.new(seed)
   show = Broadcast(night.book(edit rng, wanted))
   scene = Html.join([
     room,
-    scoreboard.nameplates(show),
+    scoreboard.nameplates(show, names),
     sleepers.under_blanket(show),
     cloth.draw(show),
     sleepers.over_blanket(show),
@@ -37,7 +38,7 @@ pub fn of_seed(seed: Int, wanted: Booking) -> Text uses markup.any_html {
     <clipPath id='screen'><path d='M0 0H1280V800H0z'/></clipPath>
     <g clip-path='url(#screen)'>
     {through_camera(show, scene)}
-    {scoreboard.panel(show)}
+    {scoreboard.panel(show, names)}
     {titles.captions(show, commentary.write(rng, show))}
     {titles.banner(show, seed)}
     {titles.wipes(show)}

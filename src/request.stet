@@ -2,8 +2,15 @@
 import system
 import ./booking { Booking }
 import ./cast { Guest }
+import ./names { Names }
 
-pub type Refusal = unknown_role(Text) | booked_twice(Guest) | no_room
+pub data Request { booking: Booking, names: Names }
+
+pub type Refusal =
+  | unknown_role(Text)
+  | booked_twice(Guest)
+  | no_room
+  | bad_name(Guest, names.Problem)
 
 pub fn Refusal.message(self) -> LogLine {
   match self {
@@ -11,6 +18,7 @@ pub fn Refusal.message(self) -> LogLine {
     :booked_twice(guest) => "the {guest.name} is in more than one --guest"
     :no_room =>
       "there's only room for four besides the tinker and the magistrate, counting the champion"
+    :bad_name(guest, problem) => "the {guest.name}'s name {problem.message}"
   }
 }
 
@@ -19,16 +27,20 @@ fn all_roles() -> LogLine {
 }
 
 // Takes the value of each `--guest`, and of any `--champion`.
-pub fn parse(entries: [Text], champion_role: Text? = none) -> Booking {
-  var guests = List<Guest>()
+pub fn parse(entries: [Text], champion_role: Text? = none) -> Request {
+  var guests = List<Guest>(), given = Names()
   for entry in entries {
-    guest = role(entry)
+    (word, typed) = entry.cut('=')
+    guest = role(word)
     if guests.has(guest) { fail Refusal.booked_twice(guest) }
     guests.push(guest)
+    if typed is some(name) {
+      given.give(guest, name) catch e { fail Refusal.bad_name(guest, e) }
+    }
   }
 
   champion: Guest? = if champion_role is some(word) { role(word) } else { none }
-  Booking.of(guests, champion) else fail Refusal.no_room
+  Request { booking: Booking.of(guests, champion) else fail Refusal.no_room, names: given }
 }
 
 fn role(word: Str) -> Guest { Guest.from_name(word) else fail Refusal.unknown_role(word) }

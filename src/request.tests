@@ -1,5 +1,5 @@
 test "a champion needs no --guest, and may have one" {
-  expect parse([], "widow").others == [:widow]
+  expect parse([], "widow").booking.others == [:widow]
   expect parse(["widow"], "widow") == parse([], "widow")
 }
 
@@ -11,5 +11,15 @@ test "a role is one of the twelve, in lower case" {
 
 test "nobody is booked twice" {
   expect parse(["poet", "widow", "poet"]) fails :booked_twice(:poet)
-  expect parse(["tinker", "tinker"]) fails :booked_twice(:tinker)
+  expect parse(["tinker=Sam", "tinker"]) fails :booked_twice(:tinker)
+}
+
+test "a name starts after the first =, and a champion takes none" {
+  expect parse(["friar==a=b"]).names.of(:friar) == "=a=b"
+  expect parse(["friar="]) fails :bad_name(:friar, :empty)
+  expect parse([], "friar=Sam") fails :unknown_role(_)
+}
+
+test "names make no difference to the booking that the night is found from" {
+  expect parse(["poet=Sam", "tinker=Jo"], "widow").booking == parse(["poet"], "widow").booking
 }

@@ -3,12 +3,19 @@ import markup
 import ../animation { faded, moved, rotated, scaled }
 import ../blanket { Berth }
 import ../broadcast { Broadcast }
+import ../cast { Guest }
 import ../curves { Point, ramp }
 import ../drape
+import ../names { Names }
 import ./cloth
+import ./typeset
 import ./wardrobe
 
 const bar_pixels_per_inch = 8.0
+
+// The pixels that a name has on its plate, and in a share of 14 inches, where it starts to show.
+const plate_room = 104
+const share_room = 78
 
 // Each figure is a window onto a tall strip of all the numbers, this far apart.
 const numeral_spacing = 30
@@ -31,34 +38,56 @@ fn figure(show: Broadcast, who: Berth, x: Int, y: Int) -> Html {
 }
 
 // These are fixed to the headboard, so they belong in the scene.
-pub fn nameplates(show: Broadcast) -> Html {
-  Html.join(blanket.berths.map(who => nameplate(show, who)))
+pub fn nameplates(show: Broadcast, names: Names) -> Html {
+  Html.join(blanket.berths.map(who => nameplate(show, names, who)))
 }
 
-fn nameplate(show: Broadcast, who: Berth) -> Html {
+fn nameplate(show: Broadcast, names: Names, who: Berth) -> Html {
   guest = show.night.guests[who]
   """
     <g transform='translate({drape.crown_x(blanket.sprawled, who).round()} 75)' fill='#15122b'>
     <rect x='-72' y='-13' width='144' height='26' rx='4'/>
     <rect x='40' y='-13' width='32' height='26' rx='4' fill='{wardrobe.look(guest).color}'/>
-    <text x='-16' y='5' fill='#fff' font-size='13' font-weight='bold' text-anchor='middle'>{guest.name.upper_ascii()}</text>
+    {plate_label(guest, names)}
     {figure(show, who, 56, 7)}</g>
     """
 }
 
-pub fn panel(show: Broadcast) -> Html {
+fn plate_label(guest: Guest, names: Names) -> Html {
+  name = names.of(guest)
+    else return "<text x='-16' y='5' fill='#fff' font-size='13' font-weight='bold' text-anchor='middle'>{guest.name.upper_ascii()}</text>"
+
+  // A stack of accents could otherwise climb off the plate.
+  """
+    <clipPath id='plate{Int(guest)}'><path d='M-72-13h112v26h-112z'/></clipPath>
+    <text x='-16' y='5' fill='#fff' font-size='13' font-weight='bold' text-anchor='middle' clip-path='url(#plate{Int(guest)})'
+     textLength='{typeset.length(name, :bold_sans, 13.0, plate_room)}' lengthAdjust='spacingAndGlyphs' xml:space='preserve'>{name}</text>
+    """
+}
+
+fn share_label(guest: Guest, names: Names) -> Html {
+  name = names.of(guest)
+    else return "<text x='34' y='18.5' font-size='11.5' font-weight='bold'>{guest.name.upper_ascii()}</text>"
+
+  """
+    <text x='34' y='18.5' font-size='11.5' font-weight='bold'
+     textLength='{typeset.length(name, :bold_sans, 11.5, share_room)}' lengthAdjust='spacingAndGlyphs' xml:space='preserve'>{name}</text>
+    """
+}
+
+pub fn panel(show: Broadcast, names: Names) -> Html {
   """
     {numerals()}<path d='M0 650H1280V800H0z' fill='#15122b'/><path d='M0 650H1280v3H0z' fill='#ffe03a'/>
     <g font-size='12' font-weight='bold' letter-spacing='1.5' fill='#a5a1c9'>
     <text x='24' y='673'>POSSESSION</text>
     <text x='824' y='673' text-anchor='end'>INCHES, OUT OF {blanket.width_in_inches}</text>
     <text x='852' y='673'>FROM THE FOOTBOARD</text></g>
-    {possession_bar(show)}{end_on(show)}
+    {possession_bar(show, names)}{end_on(show)}
     """
 }
 
 // Each share is drawn from its own start to the end of the bar, and the next covers the excess.
-fn possession_bar(show: Broadcast) -> Html {
+fn possession_bar(show: Broadcast, names: Names) -> Html {
   var shares = List<Html>()
   for who in blanket.berths {
     guest = show.night.guests[who]
@@ -68,10 +97,7 @@ fn possession_bar(show: Broadcast) -> Html {
     })
 
     inches = show.frames.map(frame => F64(frame.cloth.possession(who)))
-    name = faded(
-      inches.map(each => ramp(each, 13.0, 2.0)),
-      "<text x='34' y='18.5' font-size='11.5' font-weight='bold'>{guest.name.upper_ascii()}</text>",
-    )
+    name = faded(inches.map(each => ramp(each, 13.0, 2.0)), share_label(guest, names))
     number = faded(inches.map(each => ramp(each, 2.0, 2.0)), figure(show, who, 17, 21))
     shares.push(
       moved(

@@ -1,0 +1,56 @@
+// Estimates how wide text is. The viewer chooses the fonts, so wherever there's a name, the SVG
+// holds the text to that width or to the room that it has. A poor estimate can't make it overflow.
+import unicode
+
+pub type Face = bold_sans | italic_serif
+
+// In hundredths of the font's size, from the space to the tilde, for Arial Bold and Times Italic.
+const bold_sans_widths: [Int; 95] = [
+  28, 33, 47, 56, 56, 89, 72, 24, 33, 33, 39, 58, 28, 33, 28, 28, 56, 56, 56, 56, 56, 56, 56, 56,
+  56, 56, 33, 33, 58, 58, 58, 61, 98, 72, 72, 72, 72, 67, 61, 78, 72, 28, 56, 72, 61, 83, 72, 78,
+  67, 78, 72, 67, 61, 72, 67, 94, 67, 67, 61, 33, 28, 33, 58, 56, 33, 56, 61, 56, 61, 56, 33, 61,
+  61, 28, 28, 56, 28, 89, 61, 61, 61, 61, 39, 56, 33, 61, 56, 78, 56, 56, 50, 39, 28, 39, 58,
+]
+
+const italic_serif_widths: [Int; 95] = [
+  25, 33, 42, 50, 50, 83, 78, 21, 33, 33, 50, 67, 25, 33, 25, 28, 50, 50, 50, 50, 50, 50, 50, 50,
+  50, 50, 33, 33, 67, 67, 67, 50, 92, 61, 61, 67, 72, 61, 61, 72, 72, 33, 44, 67, 56, 83, 67, 72,
+  61, 72, 61, 50, 56, 72, 61, 83, 61, 56, 56, 39, 28, 39, 42, 50, 33, 50, 50, 44, 50, 44, 28, 50,
+  50, 28, 28, 44, 28, 72, 50, 50, 50, 50, 39, 39, 28, 50, 44, 67, 44, 44, 39, 40, 27, 40, 54,
+]
+
+// The `textLength` for this text, in pixels.
+pub fn length(text: Str, face: Face, size: F64, room: Size) -> Int {
+  claim result <= room
+
+  hundredths = unicode.graphemes(text).map(grapheme => width(grapheme, face)).sum()
+  min((F64(hundredths) * size / 100.0).round().to_int() else panic("text is a line long"), room)
+}
+
+fn width(grapheme: Str, face: Face) -> Int {
+  base = unicode.nfd(grapheme).char_list()[0]
+  widths = if face is :bold_sans { bold_sans_widths } else { italic_serif_widths }
+  if widths.get(Int(looks_like(base)) - Int(' ')) is some(known) { return known }
+
+  columns = max(unicode.display_width(grapheme), 1)
+  if unicode.char_width(base) == 2 and unicode.is_letter(base) { return 100 }
+  columns * if unicode.is_upper(base) { 76 } else { 60 }
+}
+
+table looks_like(c: Char) -> Char {
+  '’' or '‘' => '\''
+  '…' or '—' => '@'
+  else       => c
+}
+
+test "a name keeps its own width if there's room, and accents add none" {
+  expect length("Sam", :bold_sans, 100.0, 1000) == 67 + 56 + 89
+  expect length("Zoë", :bold_sans, 13.0, 104) == length("Zoe\u{308}", :bold_sans, 13.0, 104)
+  expect length("Zoë", :bold_sans, 13.0, 104) == length("Zoe", :bold_sans, 13.0, 104)
+  expect length("美咲", :italic_serif, 22.0, 104) == 44
+  expect length("W".repeat(12), :bold_sans, 13.0, 104) == 104
+}
+
+test "no character is squeezed to nothing" (c: Char, face: Face) {
+  expect length("{c}", face, 11.5, 78) >= 2
+}

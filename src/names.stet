@@ -1,0 +1,35 @@
+// The names that guests are given. A night is found without them, so they can't change it.
+import unicode
+import ./cast { Guest }
+
+const max_characters = 12
+
+pub table Problem | message: LogLine {
+  empty           | "is empty"
+  too_long        | "has more than 12 characters"
+  not_text        | "has a control character, or something else that isn't text"
+  a_role          | "is a role"
+  taken           | "is another guest's name"
+}
+
+pub type Names { given: Map<Guest, Text> }
+
+pub fn Names.new() -> Names { Names { given: Map() } }
+
+pub fn Names.of(self, guest: Guest) -> Str? { try @given.get(guest) }
+
+pub fn Names.give(edit self, guest: Guest, typed: Str) {
+  name = unicode.trim_where(typed, c => unicode.category(c) is :space_separator)
+  if name.is_empty() { fail Problem.empty }
+  if name.char_list().any(c => not is_text(c)) { fail Problem.not_text }
+  if name.char_count() > max_characters { fail Problem.too_long }
+  if Guest.from_name(name.lower_ascii()) is not none { fail Problem.a_role }
+  if @given.any((_, other) => other.equals_no_case_ascii(name)) { fail Problem.taken }
+  @given[guest] = name
+}
+
+// Besides the plain control characters, this rules out those that break a line or turn the words
+// after them round, bytes that aren't UTF-8, and the two code points that no XML file can hold.
+fn is_text(c: Char) -> Bool {
+  not c.is_unsafe_to_print() and c is not '\u{fffe}' | '\u{ffff}'
+}

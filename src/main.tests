@@ -84,3 +84,15 @@ test "a name is on the plate and the bar in place of the role, as plain text" wi
     expect not svg.contains("<b>") and not svg.contains(">BAKER<") and not svg.contains(">TINKER<")
   })
 }
+
+test "a name heads its caption, before the role and the habit, and is in the commentary"
+    with scenarios {
+  set_time_limit(120s)
+  with_tool(() => {
+    svg = run_command("4 --guest tinker=Sam --guest 'magistrate=Aunt Jo'").stdout
+    expect svg.contains(">Sam</tspan>") and not svg.contains("Tom Solder")
+    expect svg.contains(">the tinker · trusts nobody with the saucepan<")
+    expect svg.contains("Over goes Aunt Jo, for 45 inches.") and svg.contains("Sam’s ankle")
+    expect svg.contains(">THE BAKER<") and svg.contains(">Bess Barm · must be left somewhere warm<")
+  })
+}

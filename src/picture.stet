@@ -39,7 +39,7 @@ pub fn of_seed(seed: Int, wanted: Booking, names: Names) -> Text uses markup.any
     <g clip-path='url(#screen)'>
     {through_camera(show, scene)}
     {scoreboard.panel(show, names)}
-    {titles.captions(show, commentary.write(rng, show))}
+    {titles.captions(show, names, commentary.write(rng, show))}
     {titles.banner(show, seed)}
     {titles.wipes(show)}
     </g>

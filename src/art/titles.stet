@@ -5,10 +5,17 @@ import ../broadcast { Broadcast, Feed }
 import ../commentary { Caption }
 import ../curves { Point, pulse, ramp }
 import ../form_guide
+import ../mentions { Piece }
+import ../names { Names }
 import ./cloth
+import ./typeset
 import ./wardrobe
 
-pub fn captions(show: Broadcast, script: [Caption]) -> Html {
+// In pixels. The view from the footboard starts 810 from a caption's left edge.
+const caption_room = 790
+const heading_room = 300
+
+pub fn captions(show: Broadcast, names: Names, script: [Caption]) -> Html {
   var starts = script.map(caption => {
     show.frames.find_where(frame => caption.is_due(frame)) else panic("a caption is inside its act")
   })
@@ -24,27 +31,62 @@ pub fn captions(show: Broadcast, script: [Caption]) -> Html {
       pulse(F64(frame), from, to, 3.0) + pulse(F64(frame) - total, from, to, 3.0)
     })
 
-    faded(opacities, lettering(show, script[at]))
+    faded(opacities, lettering(show, names, script[at]))
   }))
 }
 
-fn lettering(show: Broadcast, caption: Caption) -> Html {
+fn lettering(show: Broadcast, names: Names, caption: Caption) -> Html {
   var color: Str = "#ffe03a"
-  var name: Text = "THE FIELD"
+  var heading: Html = "<tspan font-weight='bold' fill='{color}'>THE FIELD</tspan>"
   var note: Text = "six strangers · have not been introduced"
   if caption.subject is some(who) {
     guest = show.night.guests[who]
     color = wardrobe.look(guest).color
-    name = "THE {guest.name.upper_ascii()}"
-    note = "{guest.full_name} · {form_guide.form(guest).habit}"
+    habit = form_guide.form(guest).habit
+    if names.of(guest) is some(name) {
+      heading = """
+        <tspan font-weight='bold' fill='{color}'
+         textLength='{typeset.length(name, :bold_sans, 17.0, heading_room)}' lengthAdjust='spacingAndGlyphs' xml:space='preserve'>{name}</tspan>
+        """
+      note = "the {guest.name} · {habit}"
+    } else {
+      heading = "<tspan font-weight='bold' fill='{color}'>THE {guest.name.upper_ascii()}</tspan>"
+      note = "{guest.full_name} · {habit}"
+    }
   }
 
   """
     <path d='M24 724h6v62h-6z' fill='{color}'/>
-    <text x='42' y='743' font-size='17' fill='#a5a1c9'><tspan font-weight='bold' fill='{color}'>{name}</tspan><tspan dx='14'>{note}</tspan></text>
-    <text x='42' y='776' font-size='22' font-style='italic' font-family='Times New Roman, Liberation Serif, Times, serif' fill='#fff'>{caption.words}</text>
+    <text x='42' y='743' font-size='17' fill='#a5a1c9'>{heading}<tspan dx='14'>{note}</tspan></text>
+    {spoken_line(mentions.pieces(caption, show.night.guests, names))}
     """
 }
+
+fn spoken_line(pieces: [Piece]) -> Html {
+  font = "Times New Roman, Liberation Serif, Times, serif"
+  if pieces is [:words(words)] {
+    return "<text x='42' y='776' font-size='22' font-style='italic' font-family='{font}' fill='#fff'>{words}</text>"
+  }
+
+  line = pieces.map(piece => "{piece.shown()}").join("")
+  """
+    <text x='42' y='776' font-size='22' font-style='italic' font-family='{font}' fill='#fff'
+     textLength='{typeset.length(line, :italic_serif, 22.0, caption_room)}' lengthAdjust='spacingAndGlyphs' xml:space='preserve'>{pieces.map(in_place)}</text>
+    """
+}
+
+// Two names that read from right to left would swap places in a line, unless each is kept apart.
+// No script before Hebrew's block reads that way.
+fn in_place(piece: Piece) -> Html {
+  if piece is :name(name) and name.char_list().any(c => c >= '\u{590}') {
+    return "<tspan unicode-bidi='plaintext'>{name}</tspan>"
+  }
+
+  "{piece.shown()}"
+}
+
+expect in_place(:name("Zoë")).text() == "Zoë"
+expect in_place(:name("שרה")).text().starts_with("<tspan unicode-bidi=")
 
 const inns: [Str; 8] = [
   "THE DROWSY OX",

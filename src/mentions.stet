@@ -1,0 +1,53 @@
+// Puts the guests' names into a caption, which the commentator wrote with their roles. Only the
+// commentator's words are searched, so a name is never taken for part of a line.
+import ./cast { Cast, Guest }
+import ./commentary { Caption }
+import ./names { Names }
+
+pub type Piece = words(Text) | name(Text)
+
+pub fn Piece.shown(self) -> Str {
+  match self {
+    :words(text) | :name(text) => text
+  }
+}
+
+// Each phrase that calls a caption's subject he or she, and what's said of a named sleeper instead.
+const rewordings: List<(Text, Text)> = [
+  (". He is remembering", ", and is remembering"),
+  ("finds for himself", "awards full costs"),
+  ("rotates on his axis", "completes a rotation"),
+  ("has told him", "has said a word"),
+]
+
+pub fn pieces(caption: Caption, guests: Cast, names: Names) -> List<Piece> {
+  var words = caption.words
+  if caption.subject is some(who) and names.of(guests[who]) is not none {
+    for (phrase, neutral) in rewordings { words = words.replace(phrase, neutral) }
+  }
+
+  var found = List<Piece>(), rest = words[..]
+  while first_mention(rest, guests, names) is some((at, guest, name)) {
+    found.push(:words(rest[..at]))
+    found.push(:name(if is_mistakable(name, guests, names) { "“{name}”" } else { name }))
+    rest = rest[at + mention(guest).size..]
+  }
+
+  found.push(:words(rest))
+  found
+}
+
+fn mention(guest: Guest) -> Text { "the {guest.name}" }
+
+// Where the words first mention a sleeper who has a name, who that is, and the name.
+fn first_mention(words: Str, guests: Cast, names: Names) -> (Int, Guest, Text)? {
+  lower = words.lower_ascii()
+  guests
+    .filter_map(guest => (try lower.find_bytes(mention(guest)), guest, "{try names.of(guest)}"))
+    .min_by(found => found.0)
+}
+
+// A baker can be named "the poet". Beside an unnamed poet, the line would credit the wrong sleeper.
+fn is_mistakable(name: Str, guests: Cast, names: Names) -> Bool {
+  guests.any(guest => names.of(guest) is none and name.equals_no_case_ascii(mention(guest)))
+}

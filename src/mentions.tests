@@ -1,0 +1,101 @@
+import random
+import ./broadcast { Broadcast }
+import ./form_guide { form }
+import ./samples { Kind }
+
+const six: Cast = [:tinker, :magistrate, :poet, :friar, :astronomer, :baker]
+
+fn named(given: [(Guest, Text)]) -> Names {
+  var all = Names()
+  for (guest, name) in given { all.give(guest, name) }
+  all
+}
+
+fn spoken(caption: Caption, guests: Cast, given: Names) -> Text {
+  pieces(caption, guests, given).map(piece => "{piece.shown()}").join("")
+}
+
+fn reworded(words: Str, given: [(Guest, Text)]) -> Text {
+  spoken(Caption { act: 0, time: 0.0, subject: 0, words }, six, named(given))
+}
+
+test "a name stands wherever the role would, exactly as typed" {
+  expect reworded("Over goes the magistrate.", [(:magistrate, "Aunt Jo")]) == "Over goes Aunt Jo."
+  expect reworded("There. The tinker’s ankle.", [(:tinker, "sam")]) == "There. sam’s ankle."
+  expect reworded("The poet finds the friar’s ribs.", [(:friar, "Zoë")])
+    == "The poet finds Zoë’s ribs."
+}
+
+test "a name is never itself reworded" {
+  expect reworded("The poet finds the friar.", [(:poet, "the friar"), (:friar, "The poet")])
+    == "the friar finds The poet."
+
+  expect reworded("The tinker pays.", [(:tinker, "has told him")]) == "has told him pays."
+}
+
+test "a name that reads as an unnamed sleeper's role is put in quotes" {
+  expect reworded("The baker finds the poet.", [(:baker, "The Poet")])
+    == "“The Poet” finds the poet."
+
+  expect reworded("The baker pays.", [(:baker, "the widow")]) == "the widow pays."
+}
+
+test "an unnamed sleeper's lines stay as they are" {
+  line = form(:tinker).enduring[0]
+  expect reworded(line, [(:poet, "Sam")]) == line
+  expect reworded(line, [(:tinker, "Sam")])
+    == "Sam has slept in ditches, and is remembering them fondly."
+}
+
+const non_letters = ascii_set_where(c => not c.is_letter())
+
+const gendered: List<Text> = [
+  "he", "him", "his", "himself", "she", "her", "hers", "herself",
+  "man", "woman", "sir", "madam", "lady", "gentleman", "mr", "mrs",
+]
+
+fn has_role_or_gender(words: Str) -> Bool {
+  words.lower_ascii()
+    .replace("’", " ")
+    .replace("…", " ")
+    .split_in(non_letters)
+    .any(word => { gendered.has("{word}") or Guest.from_name(word) is not none })
+}
+
+test "none of a named sleeper's own lines has their role, or calls them he or she" {
+  guest = each(Guest.all)
+  notes = form(guest)
+  for words in [notes.habit, notes.rolling, notes.enduring[0], notes.enduring[1]] {
+    caption = Caption { act: 0, time: 0.0, subject: 0, words }
+    expect not has_role_or_gender(spoken(caption, List.filled(6, guest), named([(guest, "Sam")])))
+  }
+}
+
+// The longest names, which each say whom they stand for.
+fn tag(guest: Guest) -> Text { "#{Int(guest)}".pad_end(12, '#') }
+
+test "with all six named, each caption names whom it did, and is still short enough to read" {
+  set_time_limit(120s)
+  kind = each(Kind.all)
+  for seed in 0..100 {
+    var rng = random.new(seed)
+    show = Broadcast(samples.stage(edit rng, kind))
+    guests = show.night.guests
+    given = named(guests.map(guest => (guest, tag(guest))))
+    captions = commentary.write(rng, show)
+    var starts =
+      captions.filter_map(caption => { show.frames.find_where(frame => caption.is_due(frame)) })
+
+    starts.push(show.frames.size)
+    for at, caption in captions {
+      words = spoken(caption, guests, given)
+      expect not has_role_or_gender(words)
+      expect words.char_count() * 20 <= (starts[at + 1] - starts[at]) * 25
+
+      var restored = words, original = caption.words.lower_ascii()
+      for guest in guests { restored = restored.replace(tag(guest), "the {guest.name}") }
+      for (phrase, neutral) in rewordings { restored = restored.replace(neutral, phrase) }
+      expect restored.lower_ascii() == original
+    }
+  }
+}

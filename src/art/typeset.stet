@@ -32,6 +32,9 @@ fn width(grapheme: Str, face: Face) -> Int {
   widths = if face is :bold_sans { bold_sans_widths } else { italic_serif_widths }
   if widths.get(Int(looks_like(base)) - Int(' ')) is some(known) { return known }
 
+  // Long dashes, Arabic phrases and cuneiform signs can be as wide as a word.
+  if base is '\u{2e3a}' | '\u{2e3b}' | '\u{fdfd}' | '\u{12000}'..='\u{1254f}' { return 300 }
+
   columns = max(unicode.display_width(grapheme), 1)
   if unicode.char_width(base) == 2 and unicode.is_letter(base) { return 100 }
   columns * if unicode.is_upper(base) { 76 } else { 60 }
@@ -48,6 +51,7 @@ test "a name keeps its own width if there's room, and accents add none" {
   expect length("Zoë", :bold_sans, 13.0, 104) == length("Zoe\u{308}", :bold_sans, 13.0, 104)
   expect length("Zoë", :bold_sans, 13.0, 104) == length("Zoe", :bold_sans, 13.0, 104)
   expect length("美咲", :italic_serif, 22.0, 104) == 44
+  expect length("\u{fdfd}", :bold_sans, 13.0, 104) == 39
   expect length("W".repeat(12), :bold_sans, 13.0, 104) == 104
 }
 

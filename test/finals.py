@@ -1,6 +1,7 @@
 #!/usr/bin/env python3
 """Runs the built program, and measures the rules in the SVGs that it writes."""
 import bisect
+import hashlib
 import math
 import os
 import re
@@ -182,7 +183,7 @@ def check_calls(svg):
     calls = []
     for caption in svg.findall(".//*[@font-style='italic']/.."):
         name = caption.findtext(".//{*}tspan").removeprefix("THE ")
-        words = caption.findtext("*[@font-style='italic']")
+        words = "".join(caption.find("*[@font-style='italic']").itertext())
         times, opacities = keyframes(caption.find("*[@keyTimes]"))
 
         # The play has landed by the time that its caption starts to fade.
@@ -199,10 +200,11 @@ def run(*arguments):
     return subprocess.run([PROGRAM, *map(str, arguments)], capture_output=True)
 
 
-contests = set()
-for seed in SEEDS:
-    print("seed", seed)
-    result = run(seed)
+def check_final(*arguments):
+    print(*arguments)
+    started = os.times().children_user
+    result = run(*arguments)
+    assert os.times().children_user - started < 3, "a final takes under three seconds"
     assert (result.returncode, result.stderr) == (0, b""), result.stderr
     svg = xml.fromstring(result.stdout)
     check_loop(svg)
@@ -217,7 +219,41 @@ for seed in SEEDS:
     check_dyes(film)
     check_stripes(film, figures)
     check_causes(film)
-    contests.add(svg.find(".//*[@id='blanket']/*").get("values"))
+    return film
+
+
+def plates(film):
+    return [plate.findtext("{*}text") for plate in film.nameplates()]
+
+
+def champion(film):
+    [plate] = [plate for plate in film.nameplates() if 60 in film.figure(plate)]
+    return plate.findtext("{*}text")
+
+
+def animations(svg):
+    return [each.attrib for each in svg.findall(".//*[@keyTimes]")]
+
+
+def check_fit(film, names):
+    """Text with a name in it is held to a length, so it fits whatever the viewer's fonts are."""
+    for name in names:
+        plate, share = [text for text in film.svg.iterfind(".//{*}text") if text.text == name]
+
+        # A plate is dark from -72 to 40, and a name starts to show in a share of 14 inches.
+        half = float(plate.get("textLength")) / 2
+        assert -72 < float(plate.get("x")) - half and float(plate.get("x")) + half < 40
+        assert float(share.get("x")) + float(share.get("textLength")) <= 14 * 8
+    for line in film.svg.findall(".//*[@font-style='italic']"):
+        if any(name in "".join(line.itertext()) for name in names):
+            assert float(line.get("x")) + float(line.get("textLength")) < 852, "the footboard view"
+
+
+def guests(*entries):
+    return [word for entry in entries for word in ("--guest", entry)]
+
+
+contests = {check_final(seed).by_id("blanket")[0].get("values") for seed in SEEDS}
 assert len(contests) == len(SEEDS), "two seeds move the blanket in the same way"
 
 assert run(3, "--out", "final.svg").returncode == 0
@@ -226,3 +262,40 @@ with open("final.svg", "rb") as saved:
 
 lost = run(3, "--out", "missing/final.svg")
 assert lost.returncode == 1 and b"missing/final.svg" in lost.stderr, lost
+
+# These are the files from before there were bookings.
+for seed, digest in {
+    4: "b7e05db660133563",
+    0: "4614bfc3f0943392",
+    2: "66cf85c75b963eb6",
+    20: "acfd30bb6a473d80",
+    167: "cd165b1c3a4aef57",
+    -1: "9a181c5d39488a20",
+}.items():
+    assert hashlib.sha256(run(seed).stdout).hexdigest().startswith(digest), seed
+
+film = check_final(4, *guests("tinker=Sam", "magistrate=Aunt Jo", "baker=Zoë"))
+assert plates(film) == ["Sam", "Aunt Jo", "POET", "FRIAR", "ASTRONOMER", "Zoë"]
+assert champion(film) == "Zoë" and animations(film.svg) == animations(xml.fromstring(run(4).stdout))
+
+film = check_final(4, "--champion", "widow")
+assert champion(film) == "WIDOW" and plates(film).index("WIDOW") in (0, 5)
+
+film = check_final(7, *guests("drover", "poet", "duchess"), "--champion", "astronomer")
+assert set(plates(film)) == {"TINKER", "MAGISTRATE", "DROVER", "POET", "DUCHESS", "ASTRONOMER"}
+assert champion(film) == "ASTRONOMER"
+
+names = {"tinker": "W" * 12, "friar": "<b>&'\"=", "sailor": "Åsa Sjöström"}
+film = check_final(-1, "--champion", "tinker", *guests(*map("=".join, names.items())))
+assert champion(film) == "W" * 12
+check_fit(film, names.values())
+
+# The lineup whose nights are the rarest, with the widest names.
+roles = ["tinker", "magistrate", "widow", "poet", "duchess", "astronomer"]
+names = {role: letter * 12 for role, letter in zip(roles, "W@😴美ש\ufdfd")}
+film = check_final(2**63 - 1, "--champion", "astronomer", *guests(*map("=".join, names.items())))
+assert champion(film) == names["astronomer"]
+check_fit(film, names.values())
+
+not_utf8 = run(4, "--guest", os.fsdecode(b"poet=Zo\xeb"))
+assert (not_utf8.returncode, not_utf8.stdout) == (2, b""), not_utf8

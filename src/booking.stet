@@ -37,12 +37,17 @@ pub data Lineup { champion: Guest, rivals: List<Guest> } where rivals.size == 5
 // What's drawn here doesn't depend on the booking. So booking someone whom the seed would have
 // supplied anyway, as one must to name them, gives the same lineup.
 pub fn Booking.fill(self, edit rng: random.Rng) -> Lineup {
+  claim @champion is none or @champion == result.champion
+  claim every guest in @others { guest == result.champion or result.rivals.has(guest) }
+
   var waiting = copy Guest.all[..]
   rng.shuffle(edit waiting)
   favorite = rng.below(6)
 
   var others = @others
   for guest in waiting {
+    invariant every booked in @others { others.has(booked) }
+
     if others.size < room and guest is not :tinker | :magistrate { others.push_unique(guest) }
   }
 

@@ -19,6 +19,17 @@ pub fn Names.new() -> Names { Names { given: Map() } }
 pub fn Names.of(self, guest: Guest) -> Str? { try @given.get(guest) }
 
 pub fn Names.give(edit self, guest: Guest, typed: Str) {
+  // Giving a name changes nobody else's, and never gives two guests the same one.
+  claim every other: Guest {
+    other == guest or @given.get(other) == (old @given).get(other)
+  }
+
+  claim if succeeds {
+    @given.get(guest) is some(name)
+      and 1 <= name.char_count() <= 12
+      and every _, other in old @given { not other.equals_no_case_ascii(name) }
+  }
+
   name = unicode.trim_where(typed, c => unicode.category(c) is :space_separator)
   if name.is_empty() { fail Problem.empty }
   if name.char_list().any(c => not is_text(c)) { fail Problem.not_text }

@@ -113,6 +113,14 @@ const max_booked_attempts = 400_000
 
 // The seed's own final if it suits the booking, and otherwise another night that does.
 pub fn book(edit rng: random.Rng, wanted: Booking, attempts: Size = max_booked_attempts) -> Night {
+  // The booked guests are in the bed, and the booked champion is the one who heaves.
+  claim every guest in wanted.others { result.guests.has(guest) }
+  claim if wanted.champion is some(champion) {
+    every play in result.plays {
+      if play.move is :heave { result.guests[play.actor] == champion }
+    }
+  }
+
   own = stage(edit rng)
   if own.suits(wanted) { return own }
 
@@ -125,14 +133,24 @@ fn Night.suits(self, wanted: Booking) -> Bool {
     and (wanted.champion is none or wanted.champion == @champion())
 }
 
+spec fn fields(night: Night, lineup: Lineup) -> Bool {
+  night.champion() == lineup.champion
+    and night.guests.has(lineup.champion)
+    and every guest in lineup.rivals { night.guests.has(guest) }
+}
+
 // The night for a seed whose search gives up. It doesn't depend on the seed, so a test can try it
 // for every lineup that there is.
 fn reserve_for(lineup: Lineup) -> Night {
+  claim fields(result, lineup)
+
   var rng = random.new(0)
   search_for(edit rng, lineup, max_booked_attempts) else panic("every lineup has a night")
 }
 
 fn search_for(edit rng: random.Rng, lineup: Lineup, attempts: Size) -> Night? {
+  claim if result is some(night) { fields(night, lineup) }
+
   for _ in 0..attempts {
     guests = lineup.draw_berths(edit rng)
     night = play_out(edit rng, guests, :freely) else continue
@@ -144,6 +162,7 @@ fn search_for(edit rng: random.Rng, lineup: Lineup, attempts: Size) -> Night? {
 
 // One night with these guests in these berths, or none if it isn't fit to be the final.
 fn play_out(edit rng: random.Rng, guests: Cast, rolling: Rolling) -> Night? {
+  require guests.has(:tinker), guests.has(:magistrate)
   claim if result is some(night) { night.guests == guests }
 
   bare_side = Side.all[rng.below(2)]

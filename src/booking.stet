@@ -32,7 +32,10 @@ pub fn Booking.of(guests: [Guest], champion: Guest? = none) -> Booking? {
 }
 
 // A booking with nothing left open: the champion, and the other five in the order of their table.
-pub data Lineup { champion: Guest, rivals: List<Guest> } where rivals.size == 5
+pub type Lineup { pub readonly champion: Guest, pub readonly rivals: List<Guest> }
+  where rivals.size == 5
+  claim @champion is :tinker or @rivals.has(:tinker)
+  claim @champion is :magistrate or @rivals.has(:magistrate)
 
 // What's drawn here doesn't depend on the booking. So booking someone whom the seed would have
 // supplied anyway, as one must to name them, gives the same lineup.

@@ -162,7 +162,7 @@ fn search_for(edit rng: random.Rng, lineup: Lineup, attempts: Size) -> Night? {
 
 // One night with these guests in these berths, or none if it isn't fit to be the final.
 fn play_out(edit rng: random.Rng, guests: Cast, rolling: Rolling) -> Night? {
-  require guests.has(:tinker), guests.has(:magistrate)
+  proved require guests.has(:tinker), guests.has(:magistrate)
   claim if result is some(night) { night.guests == guests }
 
   bare_side = Side.all[rng.below(2)]

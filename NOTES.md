@@ -1,7 +1,11 @@
 # Notes
 
 ## Open questions
-None.
+- Should a name such as "the poet" be refused? It isn't a role, so today it's accepted. If the poet
+  is in that bed unnamed, the commentary puts the name in quotes, to keep rules 10 and 13.
+- Are direction marks and line separators "control characters"? Today they're refused as such, since
+  they can reorder or break the rest of a caption. So are U+FFFE, U+FFFF and bytes that aren't UTF-8,
+  which an SVG can't hold. Joiners, which Persian and emoji need, are accepted.
 
 ## Rules that must always hold
 1. The blanket never gains or loses cloth.
@@ -47,15 +51,18 @@ None.
 - If the seed's own final has the booked guests and any booked champion, its berths, plays and
   figures are kept. With no booking, the file is byte for byte what it was before there were any.
 - Otherwise the booking gets another night. Only there, an ordinary roll may wind 20, 25, 30, 35 or
-  40 inches, whatever the sleeper's habit.
+  40 inches, whatever the sleeper's habit. It's chosen afresh for each roll, and whoever could roll
+  with any of those lengths counts as able to get at the hem.
+- Booking someone who is in that night anyway, or crowning its champion, doesn't change the night.
 - Each booking takes under three seconds, and seeds 0 to 19 give it at least five different nights.
 
 ### Names
-- Spaces at a name's ends are dropped. It then has 1 to 12 code points, and no control character. It
-  isn't a role or another guest's name, ignoring the case of A to Z.
+- Spaces at a name's ends are dropped, including no-break and ideographic ones. It then has 1 to 12
+  code points, and no control character. It isn't a role or another guest's name, ignoring the case
+  of A to Z.
 - A name is shown as typed. It replaces the role on the headboard, on the possession bar and in the
   commentary. It heads the name caption, followed by "the poet · " and the habit.
 - No line calls a named sleeper he or she, or the like.
 - Even the widest names stay readable and inside their plates and shares, and no caption reaches the
-  view from the footboard.
+  view from the footboard. What's too wide is condensed, and never cut short.
 - Naming a guest never changes a berth, a play or a figure.

@@ -16,7 +16,25 @@ scripts or other files. It has only been viewed in Chromium.
 The blanket is 100 inches wide, so inches are also percentages. No two dyed stripes are the same
 color, and those that go round a sleeper can still be followed in the view from the footboard.
 
-The exit code is 2 for a wrong command line, and 1 if the SVG can't be written.
+The exit code is 2 for a wrong command line or a refused booking, and 1 if the SVG can't be written.
+
+## Booking the bed
+
+    tmp/main 4 --guest tinker=Sam --guest "magistrate=Aunt Jo" --guest baker=Zoë -o final.svg
+    tmp/main 7 --guest drover --guest poet=Lee --champion astronomer -o final.svg
+
+`--guest ROLE` puts a sleeper in the bed, and `--guest ROLE=NAME` names them too. `--champion ROLE`
+makes that sleeper the one who heaves, and books them if no `--guest` does. The roles are tinker,
+magistrate, widow, friar, sailor, midwife, drover, poet, sergeant, baker, duchess and astronomer.
+The first two are in every bed, so there's room for four others, and the seed fills what's left.
+
+If the seed's own final suits the booking, it's kept, as in the first line above. Otherwise the
+booking gets another night, in which a roll may wind 20 to 40 inches whatever the sleeper's habit.
+Either way you can watch a final and then add a `--guest` for each of its six, to name them, and the
+night stays the same.
+
+A name has 1 to 12 characters of any script, once the spaces at its ends are dropped. It can't have
+a control character, or be a role or another guest's name. A wide one is condensed to fit.
 
 ## What's proved
 
@@ -45,7 +63,7 @@ Every play:
   cloth that they're wound in, or the feather. A turn that goes nowhere counts here, so it's only
   tested that the neighbor really moves, and that a turn leaves a sleeper facing the right way.
 
-Every night:
+Every night, booked or not:
 - Each play starts from the bed that the one before it left, and the first from the bed that the
   last left. The last is the knee, and it bares the sleeper who makes the first roll.
 - Everyone fits after the huddle, and somebody is left out after every other play.
@@ -53,16 +71,33 @@ Every night:
   foot, and no play before the heave leaves anyone with 60 inches.
 - The tinker and the magistrate are in the bed, and the tinker has no cloth as the play that's
   chosen for his ankle begins.
-- Every seed gets a night: the search for one ends, and never crashes. It gives up after 100,000
-  attempts, and then uses a reserve night that was found when the program was built.
+
+Finding a night:
+- Every seed gets its own night: the search for one ends, and never crashes. It gives up after
+  100,000 attempts, and then uses a reserve night that was found when the program was built.
+- On every seed, the night that's found for a booking has its guests in the bed, and its champion is
+  the one who heaves. It's only tested that one is always found.
+
+Names:
+- A name that's accepted has 1 to 12 code points, and differs from those before it by more than the
+  case of A to Z. Giving it changes nobody else's. Reading the options and showing the names are
+  only tested.
 
 The compiler also checks that a final is made without a clock, a file or outside randomness.
 
 ## What's only tested
 
+Bookings and names:
+- Every booking gets a night. If a seed's search gives up, it starts again from a fixed seed, and
+  that's tried for all 1,260 choices of four guests and a champion.
+- A final that suits a booking is kept, and neither names nor the order of the options change it.
+- Seeds 0 to 19 give two of the hardest bookings at least five different contests.
+- A name stands wherever its role would, as plain text, and no line calls its owner he or she.
+
+Nights, both seeds' own and booked:
 - Every night can be drawn. A few things that the drawing relies on, such as each caption falling
   inside its play, are checked as the program runs.
-- At least one attempt in a thousand gives a night, so no seed is expected to need the reserve.
+- At least one attempt in a thousand gives a seed's own night, so none is expected to need the reserve.
 - Nobody rolls ahead of a cold sleeper who has less patience left and could act.
 - The drawn cloth keeps its length, round spools and over the knee. Away from the knee, each sleeper
   is drawn with the inches that their figure gives them.
@@ -77,20 +112,25 @@ The compiler also checks that a final is made without a clock, a file or outside
 - Captions stay up long enough to read, none is said twice, no two rolls get the same call, and the
   pen stays in the picture.
 
-test/finals.py plays the finished SVGs of 17 seeds, and tests that:
+test/finals.py plays the finished SVGs of 17 seeds and five bookings, and tests that:
 - Everything on screen ends as it began, and everyone fits for just one stretch of frames.
 - In every frame the figures add up to 100. To within an inch and a half, they match the widths in
   the possession bar, and the stripes at the sleepers' chins. They match all the way down the bed
   while the cloth is still and the knee is down.
 - Whoever starts to turn has a shiver, a blow, a bump, a tug or the feather marked on them.
+- Each takes under three seconds, and six seeds' unbooked files haven't changed by a byte.
+- Names, and captions that have them, are held to a width that fits, whatever the viewer's fonts.
 
 ## Where things are
 
 | In src/ | What it does |
 |-|-|
 | blanket, cast, plays, night | the cloth, the sleepers' habits, the moves, and a night made of them |
+| request, booking, names | the options and their refusals, who is in the bed, and what they're called |
 | motion, drape | where the sleepers and each inch of cloth are at any moment |
 | broadcast, commentary, form_guide | the shots, the camera and the captions |
+| mentions | puts names into the captions |
+| samples.tests | own and booked nights for the other tests to judge |
 | witness.tests | what a viewer sees in a play, which the captions are tested against |
 | animation, art/, picture | keyframes, the drawings, and the SVG that holds them |
 

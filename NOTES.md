@@ -1,11 +1,10 @@
 # Notes
 
 ## Open questions
-- Should a name such as "the poet" be refused? It isn't a role, so today it's accepted. If the poet
-  is in that bed unnamed, the commentary puts the name in quotes, to keep rules 10 and 13.
-- Are direction marks and line separators "control characters"? Today they're refused as such, since
-  they can reorder or break the rest of a caption. So are U+FFFE, U+FFFF and bytes that aren't UTF-8,
-  which an SVG can't hold. Joiners, which Persian and emoji need, are accepted.
+- May a hardy sleeper shiver before a turn of their own? The ticket wants no shivering and no play
+  changed, but a roll, the heave and the start of the squeeze have no cause except the cold. Rules 4
+  and 5 outrank it, so today they shiver just before those turns, and sleep through every other
+  draft. For them never to shiver, those rules would have to allow some other visible cause.
 
 ## Rules that must always hold
 1. The blanket never gains or loses cloth.
@@ -21,6 +20,8 @@
 11. Every booking that isn't refused is honored, on every seed: its guests are in the bed, and its champion heaves.
 12. A booked final keeps every rule that any final keeps.
 13. A name is only ever text, and always stands for the same sleeper.
+14. Making a booked guest hardy never changes a berth, a play, a figure or the loop's length.
+15. Without `--hardy`, every file is byte for byte what it was before there was that option.
 
 ## Other rules
 - The spec's "decisive roll" and "decisive heave" are one move, which slows as it happens and is then replayed.
@@ -43,11 +44,11 @@
 - Everyone fits by lying as spoons, which takes less cloth for each. The cold sleeper at the far
   edge from the champion starts the squeeze, and the other four are bumped into it one by one.
   Anyone who already faces the right way rocks into the next, and settles back.
-- The loop opens just after the knee, so a viewer that can't animate shows five covered and one cold.
+- The loop opens just after the knee, so a viewer that can't animate shows five covered and one bare.
 
 ### Bookings
-- A booking has room for four besides the tinker and the magistrate, counting its champion. The
-  order of its options doesn't matter.
+- A booking has room for four besides the tinker and the magistrate, counting its champion and its
+  hardy guest. The order of its options doesn't matter.
 - If the seed's own final has the booked guests and any booked champion, its berths, plays and
   figures are kept. With no booking, the file is byte for byte what it was before there were any.
 - Otherwise the booking gets another night. Only there, an ordinary roll may wind 20, 25, 30, 35 or
@@ -60,9 +61,25 @@
 - Spaces at a name's ends are dropped, including no-break and ideographic ones. It then has 1 to 12
   code points, and no control character. It isn't a role or another guest's name, ignoring the case
   of A to Z.
+- Direction marks, line separators and what an SVG can't hold (U+FFFE, U+FFFF and bytes that aren't
+  UTF-8) are refused too. Joiners, which Persian and emoji need, are accepted.
+- A name such as "the poet" is accepted. If the poet is in that bed unnamed, the commentary puts the
+  name in quotes.
 - A name is shown as typed. It replaces the role on the headboard, on the possession bar and in the
   commentary. It heads the name caption, followed by "the poet · " and the habit.
 - No line calls a named sleeper he or she, or the like.
 - Even the widest names stay readable and inside their plates and shares, and no caption reaches the
   view from the footboard. What's too wide is condensed, and never cut short.
 - Naming a guest never changes a berth, a play or a figure.
+
+### The hardy guest
+- `--hardy` takes one of the twelve roles, with no name, and books it as `--guest` would. A second
+  `--hardy` is refused, even for the same role.
+- Where another would lie freezing, the hardy sleeper lies as if covered: their own color, a peaceful
+  face, arms and legs at rest, and no shaking or shiver lines. The other five are unchanged.
+- They still start at whatever turns them. They still strike, and help to haul the cloth back from
+  the champion, without shivering for either.
+- They only feel the cold for a turn that it causes, and until that turn ends. Before their roll or
+  heave, that's from the caption about their wait, so they sleep through the aside on the tinker's
+  ankle. If they start the squeeze, it's from when the cloth is hauled back.
+- The captions don't change. So "in the cold" and "the cold three" count a hardy sleeper who is left out.

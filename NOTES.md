@@ -79,7 +79,7 @@
   face, arms and legs at rest, and no shaking or shiver lines. The other five are unchanged.
 - They still start at whatever turns them. They still strike, and help to haul the cloth back from
   the champion, without shivering for either.
-- They only feel the cold for a turn that it causes, and until that turn ends. Before their roll or
-  heave, that's from the caption about their wait, so they sleep through the aside on the tinker's
-  ankle. If they start the squeeze, it's from when the cloth is hauled back.
+- They only feel the cold for a turn that it causes: their roll, their heave, or starting the
+  squeeze. They shiver from when that play starts to build up, after any aside on the tinker's
+  ankle, until their turn ends.
 - The captions don't change. So "in the cold" and "the cold three" count a hardy sleeper who is left out.

@@ -1,6 +1,7 @@
 // The director: which moment of the night is on screen in each frame of the loop.
 import ./animation { frames_per_second }
 import ./blanket { Berth, Blanket }
+import ./cast { Guest }
 import ./curves { Point, mix, pulse, ramp }
 import ./drape
 import ./motion { Act, Figure }
@@ -23,8 +24,8 @@ pub fn Frame.x(self, berth: Berth) -> F64 { drape.crown_x(@cloth.pitch, berth) }
 // The last frame is the end of the last act, which looks just like the first frame.
 pub data Broadcast { night: Night, acts: List<Act>, frames: List<Frame> }
 
-pub fn Broadcast.new(take night: Night) -> Broadcast {
-  acts = motion.acts(night)
+pub fn Broadcast.new(take night: Night, hardy: Guest? = none) -> Broadcast {
+  acts = motion.acts(night, hardy)
   var frames = List<Frame>()
   for at, act in acts {
     for shot in shots(act) {

@@ -32,3 +32,42 @@ test "the cloth and the camera only jump at the two ends of the replay" (seed: I
     }
   }
 }
+
+// One night twice: as it is, and with the sleeper in this berth hardy.
+fn plain_and_hardy(seed: Int, who: Berth) -> (Broadcast, Broadcast) {
+  plain = show_of(seed)
+  (plain, Broadcast(plain.night, plain.night.guests[who]))
+}
+
+test "being hardy changes nothing but that sleeper's chill and shiver" (seed: Int, who: Berth) {
+  (plain, hardy) = plain_and_hardy(seed, who)
+  expect hardy.frames.size == plain.frames.size
+  for at, frame in plain.frames {
+    var restored = copy hardy.frames[at]
+    expect restored.figures[who].chill <= frame.figures[who].chill
+
+    restored.figures[who].chill = frame.figures[who].chill
+    restored.figures[who].shiver = frame.figures[who].shiver
+    expect restored == frame
+  }
+}
+
+test "a hardy sleeper only shivers for their own roll, heave or squeeze" (seed: Int, who: Berth) {
+  (_, show) = plain_and_hardy(seed, who)
+  for frame in show.frames {
+    figure = frame.figures[who]
+    if figure.chill == 0.0 and figure.shiver == 0.0 { continue }
+
+    act = show.acts[frame.act]
+    expect act.play.actor == who and act.play.move is :roll | :heave | :huddle
+    expect frame.act != show.night.ankle_play or frame.time > motion.ankle_seconds
+
+    // A frame ago, they had yet to come to rest.
+    at_rest = act.figure(who, act.duration()).angle
+    expect show.frames.any(other => {
+      other.act == frame.act
+        and other.time > frame.time - 0.06
+        and other.figures[who].angle != at_rest
+    })
+  }
+}

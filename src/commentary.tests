@@ -306,3 +306,20 @@ test "a roll that bares two, with a third still cold, isn't called as two in the
   expect captions.last_where(caption => caption.act == 1)?.words.ends_with("That bares two.")
     == true
 }
+
+test "a hardy sleeper is seen to feel the cold while the caption about their wait is up" (
+  seed: Int,
+) {
+  var rng = random.new(seed)
+  staged = samples.stage(edit rng, each(Kind.all))
+  captions = write(rng, Broadcast(staged))
+  for at, play in staged.plays {
+    if play.move is not :roll | :heave { continue }
+    act = motion.acts(staged, staged.guests[play.actor])[at]
+    wait = captions.first_where(
+      caption => caption.act == at and not caption.words.contains("ankle")
+    ) else panic("every play is called")
+
+    expect [wait.time + 0.5, act.lead].all(time => act.figure(play.actor, time).chill == 1.0)
+  }
+}

@@ -2,12 +2,20 @@
 // start of the play, at full speed.
 import math { pi, tau }
 import ./blanket { Berth, Blanket, Length }
+import ./cast { Guest }
 import ./curves { mix, pulse, ramp }
 import ./night { Night }
 import ./plays { Play }
 
 // A play builds up for a `lead`, the cloth moves for a `pull`, and everyone settles for a `rest`.
-pub data Act { play: Play, lead: F64, pull: F64, rest: F64 }
+pub data Act {
+  play: Play,
+  lead: F64,
+  pull: F64,
+  rest: F64,
+  aside: F64,     // how much of the lead goes on the tinker's ankle, before the play builds up
+  hardy: Berth?,  // who sleeps through the draft
+}
 
 pub fn Act.landing(self) -> F64 { @lead + @pull }
 pub fn Act.duration(self) -> F64 { @lead + @pull + @rest }
@@ -27,20 +35,23 @@ const rock = 0.6
 // How long anyone can bear a feather on the sole.
 pub const tickle_seconds = 0.8
 
-pub fn acts(night: Night) -> List<Act> {
+pub fn acts(night: Night, hardy_guest: Guest? = none) -> List<Act> {
+  hardy = blanket.berths.first_where(who => night.guests[who] == hardy_guest)
   List.filled_by(night.plays.size, at => {
     play = night.plays[at]
     endurance = 2.4 + 0.4 * F64(night.guests[play.actor].patience)
     aside = if at == night.ankle_play { ankle_seconds } else { 0.0 }
     creep = if at == night.creep_play { 4.4 } else { 0.0 }
-    match play.move {
-      :roll => Act { play, lead: aside + endurance, pull: 2.0, rest: 1.2 }
-      :heave => Act { play, lead: endurance + 0.6, pull: 2.0, rest: 3.2 }
-      :elbow => Act { play, lead: 1.2, pull: 1.0 + creep, rest: 1.2 }
-      :cold_foot => Act { play, lead: 1.4, pull: 2.0 + creep, rest: 1.2 }
-      :huddle => Act { play, lead: 2.2, pull: haul_seconds + 2.6, rest: 0.8 }
-      :knee => Act { play, lead: 5.4, pull: 2.0, rest: 1.8 }
+    (lead, pull, rest) = match play.move {
+      :roll => (aside + endurance, 2.0, 1.2)
+      :heave => (endurance + 0.6, 2.0, 3.2)
+      :elbow => (1.2, 1.0 + creep, 1.2)
+      :cold_foot => (1.4, 2.0 + creep, 1.2)
+      :huddle => (2.2, haul_seconds + 2.6, 0.8)
+      :knee => (5.4, 2.0, 1.8)
     }
+
+    Act { play, lead, pull, rest, aside, hardy }
   })
 }
 
@@ -147,10 +158,20 @@ fn Act.strike(self, time: F64) -> F64 {
     * (1.0 - ramp(time, @lead + 0.7, 0.6))
 }
 
+// How much of the cold gets through to a sleeper, from 0 to 1. The hardy one only feels it for a
+// turn that it causes, since without a shiver first they would turn for no reason that you can see.
+fn Act.sensitivity(self, who: Berth, time: F64) -> F64 {
+  if @hardy != who { return 1.0 }
+  index = @play.turns.find_where(turn => turn.who == who and turn.cause is :cold) else return 0.0
+  (start, length) = @turn_time(index)
+  pulse(time, @aside, start + length, 0.4)
+}
+
 pub fn Act.figure(self, who: Berth, time: F64) -> Figure {
   // The cold takes a moment to be felt.
   felt = @cloth(time - 0.3)
-  chill = 1.0 - ramp(F64(felt.held(who)) / F64(felt.pitch), 0.5, 0.2)
+  exposure = 1.0 - ramp(F64(felt.held(who)) / F64(felt.pitch), 0.5, 0.2)
+  chill = exposure * @sensitivity(who, time)
   is_rolling = who == @play.actor and @play.move is :roll | :heave
   strain = if is_rolling { ramp(time, 0.0, @lead) - ramp(time, @lead, 0.3) } else { 0.0 }
   var figure = Figure {

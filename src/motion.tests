@@ -6,6 +6,13 @@ fn acts_of(seed: Int, kind: Kind = :own) -> List<Act> {
   acts(samples.stage(edit rng, kind))
 }
 
+// A night's acts with nobody hardy, and then again with each of its six hardy in turn.
+fn versions_of(seed: Int, kind: Kind) -> List<List<Act>> {
+  var rng = random.new(seed)
+  staged = samples.stage(edit rng, kind)
+  [acts(staged)] + staged.guests.map(guest => acts(staged, guest))
+}
+
 fn Figure.numbers(self) -> List<F64> {
   [@angle.sin(), @angle.cos(), @shiver, @chill, @alarm, @reach, @jab, @kick, @knee, @tickle]
 }
@@ -13,15 +20,16 @@ fn Figure.numbers(self) -> List<F64> {
 test "nothing jumps from one play to the next, or from the last to the first" {
   kind = each(Kind.all)
   for seed in 0..200 {
-    all = acts_of(seed, kind)
-    for at, act in all {
-      next = all[(at + 1) % all.size]
-      expect act.cloth(0.0) == act.play.before.cloth
-      expect act.cloth(act.duration()) == next.cloth(0.0)
-      for who in blanket.berths {
-        starting = next.figure(who, 0.0).numbers()
-        for field, ending in act.figure(who, act.duration()).numbers() {
-          expect (ending - starting[field]).abs() < 0.000001
+    for all in versions_of(seed, kind) {
+      for at, act in all {
+        next = all[(at + 1) % all.size]
+        expect act.cloth(0.0) == act.play.before.cloth
+        expect act.cloth(act.duration()) == next.cloth(0.0)
+        for who in blanket.berths {
+          starting = next.figure(who, 0.0).numbers()
+          for field, ending in act.figure(who, act.duration()).numbers() {
+            expect (ending - starting[field]).abs() < 0.000001
+          }
         }
       }
     }
@@ -29,7 +37,7 @@ test "nothing jumps from one play to the next, or from the last to the first" {
 }
 
 test "the cause is on show before anyone turns" (seed: Int) {
-  for act in acts_of(seed, each(Kind.all)) {
+  for act in versions_of(seed, each(Kind.all)).join([]) {
     for who in blanket.berths {
       expect act.figure(who, act.lead).angle == act.figure(who, 0.0).angle
     }
@@ -54,7 +62,7 @@ fn Act.spin(self, who: Berth, time: F64) -> F64 {
 test "each turn's own cause is at work as it starts" {
   kind = each(Kind.all)
   for seed in 0..200 {
-    for act in acts_of(seed, kind) {
+    for act in versions_of(seed, kind).join([]) {
       for index, turn in act.play.turns {
         (start, _) = act.turn_time(index)
         expect act.figure(turn.who, start - 0.01).angle == act.figure(turn.who, 0.0).angle

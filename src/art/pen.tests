@@ -21,3 +21,15 @@ test "the pen stays in the picture, wherever the camera goes" (seed: Int) {
     }
   }
 }
+
+test "the pen circles a hardy tinker's ankle, though he doesn't draw it up" (seed: Int) {
+  var rng = random.new(seed)
+  show = Broadcast(samples.stage(edit rng, each(Kind.all)), :tinker)
+  (stroke, who) = (round_the_ankle(show), night.berth_of(show.night.guests, :tinker))
+  frame = show.frames.first_where(each => each.act == stroke.act and each.time > 2.0)
+    else panic("the aside is longer than that")
+
+  // Twelve of the ring's points go once round it.
+  middle = stroke.line[..12].sum(point => point.y) / 12.0
+  expect (body.ankle(show, frame, who, blanket.nearer_side(who)).y - middle).abs() < 7.0
+}

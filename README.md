@@ -36,6 +36,19 @@ night stays the same.
 A name has 1 to 12 characters of any script, once the spaces at its ends are dropped. It can't have
 a control character, or be a role or another guest's name. A wide one is condensed to fit.
 
+## A hardy guest
+
+    tmp/main 9 --guest widow=Gran --hardy widow -o final.svg
+
+`--hardy ROLE` lets one sleeper, named or not, sleep on as if covered where anyone else would lie
+freezing. They still start at an elbow, a foot or a bump. It books them if nothing else does, so they
+count toward the four places. If they're in the night already, its berths, plays, figures and length
+stay the same.
+
+They still make their own plays, and nobody turns over without a cause that you can see. So the cold
+does get through to them just before they roll, heave or start the squeeze into spoons, and then
+they shiver like anyone else.
+
 ## What's proved
 
 The proofs are about the model that every frame is drawn from. They stop there: no proof covers the

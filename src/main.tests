@@ -49,6 +49,11 @@ const refusals: List<(Text, Text)> = [
   ("--guest poet --guest poet", "more than one --guest"),
   ("--champion poet --champion widow", "one --champion"),
   ("--champion=poet --champion=poet", "one --champion"),
+  ("--hardy plumber", "no role plumber"),
+  ("--hardy widow=Gran", "no role"),
+  ("--hardy astronomer --hardy friar", "one --hardy"),
+  ("--hardy=poet --hardy poet", "one --hardy"),
+  ("--guest widow --guest friar --guest sailor --champion poet --hardy drover", "room for four"),
 ]
 
 test "a booking that's refused says why, and writes nothing" with scenarios {
@@ -70,6 +75,7 @@ test "the help lists all twelve roles, and so does the refusal of any other" wit
       run_command("--help").stdout,
       run_command("4 --guest plumber").stderr,
       run_command("4 --champion plumber").stderr,
+      run_command("4 --hardy plumber").stderr,
     ] {
       expect Guest.all.all(guest => listing.contains(guest.name))
     }

@@ -10,6 +10,7 @@ import ./art/sleepers
 import ./art/titles
 import ./booking { Booking }
 import ./broadcast { Broadcast }
+import ./cast { Guest }
 import ./commentary
 import ./curves { Point }
 import ./names { Names }
@@ -18,9 +19,10 @@ import ./night
 const room: Html = embed "art/room.svg"
 
 // It uses no clock, file or outside randomness, so a seed and a booking always give the same final.
-pub fn of_seed(seed: Int, wanted: Booking, names: Names) -> Text uses markup.any_html {
+pub fn of_seed(seed: Int, wanted: Booking, names: Names, hardy: Guest?) -> Text
+    uses markup.any_html {
   var rng = random.new(seed)
-  show = Broadcast(night.book(edit rng, wanted))
+  show = Broadcast(night.book(edit rng, wanted), hardy)
   scene = Html.join([
     room,
     scoreboard.nameplates(show, names),

@@ -4,7 +4,7 @@ import ./booking { Booking }
 import ./cast { Guest }
 import ./names { Names }
 
-pub data Request { booking: Booking, names: Names }
+pub data Request { booking: Booking, names: Names, hardy: Guest? }
 
 pub type Refusal =
   | unknown_role(Text)
@@ -26,8 +26,8 @@ fn all_roles() -> LogLine {
   system.unquoted_line(Guest.all.map(guest => guest.name).join(", "))
 }
 
-// Takes the value of each `--guest`, and of any `--champion`.
-pub fn parse(entries: [Text], champion_role: Text? = none) -> Request {
+// Takes the value of each `--guest`, and of any `--champion` and `--hardy`.
+pub fn parse(entries: [Text], champion_role: Text? = none, hardy_role: Text? = none) -> Request {
   var guests = List<Guest>(), given = Names()
   for entry in entries {
     (word, typed) = entry.cut('=')
@@ -40,7 +40,9 @@ pub fn parse(entries: [Text], champion_role: Text? = none) -> Request {
   }
 
   champion: Guest? = if champion_role is some(word) { role(word) } else { none }
-  Request { booking: Booking.of(guests, champion) else fail Refusal.no_room, names: given }
+  hardy: Guest? = if hardy_role is some(word) { role(word) } else { none }
+  if hardy is some(guest) { guests.push_unique(guest) }
+  Request { booking: Booking.of(guests, champion) else fail Refusal.no_room, names: given, hardy }
 }
 
 fn role(word: Str) -> Guest { Guest.from_name(word) else fail Refusal.unknown_role(word) }

@@ -7,6 +7,7 @@ test "a role is one of the twelve, in lower case" {
   word = each("plumber", "Poet", " poet", "")
   expect parse([word]) fails :unknown_role(_)
   expect parse([], word) fails :unknown_role(_)
+  expect parse([], hardy_role: word) fails :unknown_role(_)
 }
 
 test "nobody is booked twice" {
@@ -22,4 +23,20 @@ test "a name starts after the first =, and a champion takes none" {
 
 test "names make no difference to the booking that the night is found from" {
   expect parse(["poet=Sam", "tinker=Jo"], "widow").booking == parse(["poet"], "widow").booking
+}
+
+test "--hardy books any role as --guest would, and changes no booking that has them already" {
+  guest = each(Guest.all)
+  word = "{guest.name}"
+  expect parse([], hardy_role: word) == Request { ..parse([word]), hardy: guest }
+  expect parse(["{word}=Sam"], hardy_role: word)
+    == Request { ..parse(["{word}=Sam"]), hardy: guest }
+  expect parse([], word, word) == Request { ..parse([], word), hardy: guest }
+}
+
+test "in a full bed, only one of its six can be hardy" {
+  three: List<Text> = ["widow", "friar", "sailor"]
+  expect parse(three, "poet", "drover") fails :no_room
+  expect parse(three, "poet", each("tinker", "magistrate", "widow", "poet")).booking
+    == parse(three, "poet").booking
 }

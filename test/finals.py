@@ -8,10 +8,12 @@ import re
 import subprocess
 import xml.etree.ElementTree as xml
 
-from playback import Playback, control_points, keyframes, numbers
+from playback import FRAMES_PER_SECOND, Playback, control_points, keyframes, numbers
 
 PROGRAM = os.environ["PROGRAM"]
 SEEDS = [*range(12), 20, 167, -1, 2**63 - 1, -(2**63)]
+PEACEFUL_FACE = "M-23-3q8 8 16 0M7-3q8 8 16 0M-8 24q8 7 16 0"
+FREEZING = {"blue", "awake", "hugging", "shaking", "lines"}
 
 
 def check_loop(svg):
@@ -249,6 +251,58 @@ def check_fit(film, names):
             assert float(line.get("x")) + float(line.get("textLength")) < 852, "the footboard view"
 
 
+def signs_of_cold(film, name, second):
+    """Which of the marks of freezing the sleeper under this nameplate shows."""
+    berth, frame = plates(film).index(name), round(second * FRAMES_PER_SECOND)
+    head, xs = film.above(film.by_id(f"skull{berth}")), film.heads()[berth]
+
+    def is_shown(group):
+        if group is None:
+            return False
+        return film.first_number(group, "opacity")[frame] > 0
+
+    def is_here(group):
+        return abs(film.first_number(group)[frame] - xs[frame]) < 50
+
+    [body] = filter(is_here, film.svg.findall(".//*[@x='-52']/.."))
+    hands = [film.play(hand, "transform")[frame] for hand in body.findall(".//*[@r='12']/..")]
+    lines = filter(is_here, film.svg.findall(".//*[@stroke='#f2faff']/.."))
+    signs = {
+        "blue": is_shown(head.find(".//*[@fill='#78c0ff']/..")),
+        "awake": not is_shown(head.find(f".//*[@d='{PEACEFUL_FACE}']/..")),
+        "hugging": [y for _, y in hands] != [350, 350],
+        "shaking": len(set(xs[frame - 2 : frame + 3])) > 1,
+        "lines": any(is_shown(film.above(each)) for each in lines),
+    }
+    return {sign for sign, is_there in signs.items() if is_there}
+
+
+def contest(film):
+    """The loop's length, the berths, the figures, the cloth, the turns and every word."""
+    return (
+        film.last,
+        plates(film),
+        [film.figure(plate) for plate in film.nameplates()],
+        film.by_id("blanket")[0].attrib,
+        list(turn_starts(film)),
+        ["".join(text.itertext()) for text in film.svg.iterfind(".//{*}text")],
+    )
+
+
+def check_hardy(seed, role, *booking):
+    film = check_final(seed, "--hardy", role, *booking)
+    plain = Playback(xml.fromstring(run(seed, *(booking or guests(role))).stdout))
+    assert contest(film) == contest(plain), "being hardy changed the night"
+    return film
+
+
+def check_sleeps_on(film, second, hardy, inches, shivering):
+    plate = film.nameplates()[plates(film).index(hardy)]
+    assert film.figure(plate)[second * FRAMES_PER_SECOND] == inches
+    assert signs_of_cold(film, hardy, second) == set()
+    assert signs_of_cold(film, shivering, second) == FREEZING
+
+
 def guests(*entries):
     return [word for entry in entries for word in ("--guest", entry)]
 
@@ -299,3 +353,30 @@ check_fit(film, names.values())
 
 not_utf8 = run(4, "--guest", os.fsdecode(b"poet=Zo\xeb"))
 assert (not_utf8.returncode, not_utf8.stdout) == (2, b""), not_utf8
+
+# These are the files from before anyone was hardy.
+for booking, digest in {
+    "4 --guest tinker=Sam --guest baker=Zoë": "ed7e449654ba1d5e",
+    "4 --champion widow": "f65cae0de62c78ed",
+    "3 --guest sailor": "da9493e0ee0db915",
+    "7 --guest drover --guest poet --guest duchess --champion astronomer": "2346a298e0020104",
+}.items():
+    assert hashlib.sha256(run(*booking.split()).stdout).hexdigest().startswith(digest), booking
+
+film = check_hardy(4, "astronomer")
+assert contest(film) == contest(Playback(xml.fromstring(run(4).stdout)))
+check_sleeps_on(film, 22, "ASTRONOMER", 0, shivering="BAKER")
+
+film = check_hardy(3, "sailor")
+assert plates(film) == ["TINKER", "SAILOR", "DROVER", "FRIAR", "SERGEANT", "MAGISTRATE"]
+check_sleeps_on(film, 32, "SAILOR", 5, shivering="TINKER")
+
+gran = guests("widow=Gran")
+check_sleeps_on(check_hardy(9, "widow", *gran), 42, "Gran", 10, shivering="MAGISTRATE")
+assert run(9, "--hardy", "widow", *gran).stdout == run(*gran, "--hardy", "widow", 9).stdout
+
+full = [7, *guests("drover", "poet", "duchess"), "--champion", "astronomer"]
+assert run(*full, "--hardy", "drover").stdout == run(*full).stdout, "the drover is never cold"
+
+# The baker is about to roll, and later heaves. Even the hardy shiver first.
+assert signs_of_cold(check_hardy(4, "baker"), "BAKER", 22) == FREEZING

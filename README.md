@@ -90,6 +90,7 @@ Finding a night:
   100,000 attempts, and then uses a reserve night that was found when the program was built.
 - On every seed, the night that's found for a booking has its guests in the bed, and its champion is
   the one who heaves. It's only tested that one is always found.
+- The guest who is read from `--hardy` is always part of the booking. All else about them is only tested.
 
 Names:
 - A name that's accepted has 1 to 12 code points, and differs from those before it by more than the

@@ -28,6 +28,11 @@ fn all_roles() -> LogLine {
 
 // Takes the value of each `--guest`, and of any `--champion` and `--hardy`.
 pub fn parse(entries: [Text], champion_role: Text? = none, hardy_role: Text? = none) -> Request {
+  // The hardy guest is always booked.
+  claim if succeeds and result.hardy is some(guest) {
+    guest is :tinker | :magistrate or result.booking.others.has(guest)
+  }
+
   var guests = List<Guest>(), given = Names()
   for entry in entries {
     (word, typed) = entry.cut('=')

@@ -108,6 +108,11 @@ Bookings and names:
 - Seeds 0 to 19 give two of the hardest bookings at least five different contests.
 - A name stands wherever its role would, as plain text, and no line calls its owner he or she.
 
+The hardy guest:
+- Making a booked guest hardy changes nothing in any frame but how cold that sleeper looks.
+- They shiver before their own roll, heave or squeeze, and in no other play. Whichever of the six is
+  hardy, each turn's cause is on show, and nothing jumps between plays or at the loop's seam.
+
 Nights, both seeds' own and booked:
 - Every night can be drawn. A few things that the drawing relies on, such as each caption falling
   inside its play, are checked as the program runs.
@@ -126,13 +131,15 @@ Nights, both seeds' own and booked:
 - Captions stay up long enough to read, none is said twice, no two rolls get the same call, and the
   pen stays in the picture.
 
-test/finals.py plays the finished SVGs of 17 seeds and five bookings, and tests that:
+test/finals.py plays the finished SVGs of 17 seeds and nine bookings, and tests that:
 - Everything on screen ends as it began, and everyone fits for just one stretch of frames.
 - In every frame the figures add up to 100. To within an inch and a half, they match the widths in
   the possession bar, and the stripes at the sleepers' chins. They match all the way down the bed
   while the cloth is still and the knee is down.
 - Whoever starts to turn has a shiver, a blow, a bump, a tug or the feather marked on them.
-- Each takes under three seconds, and six seeds' unbooked files haven't changed by a byte.
+- Each takes under three seconds, and six unbooked files and four booked ones haven't changed by a byte.
+- In three finals, a hardy guest shows no sign of the cold at a moment when another sleeper shows
+  them all. One who is covered all night changes no byte of the file.
 - Names, and captions that have them, are held to a width that fits, whatever the viewer's fonts.
 
 ## Where things are

@@ -51,51 +51,55 @@ they shiver like anyone else.
 
 ## What's proved
 
-The proofs are about the model that every frame is drawn from. They stop there: no proof covers the
-timing, the drawing or the captions.
+The proofs are about the model that every frame is drawn from. They don't cover the timing, the
+drawing or the captions, so they say nothing of how a name or a hardy guest looks. It's also only
+tested that the options are read as you typed them, and that the right bookings and names are refused.
+
+Below, a sleeper is "left out" when no more than half of their berth is covered and no cloth is wound
+round them. They lie "sprawled" all night, until the huddle squeezes them into spoons.
 
 The blanket:
-- The cloth that lies flat and the cloth that's wound up always add up to the whole blanket. A pull
-  that's allowed moves both hems by exactly its length, and any part of it is allowed too.
+- The cloth that lies flat and the cloth that's wound up always add up to the whole blanket.
+- In a pull, one end gains exactly the length that's pulled, and the other end loses it. If a pull
+  is allowed, so is any part of it.
 - A sleeper's share is the cloth on their berth plus any that's wound round them. The six possession
   figures add up to 100. None is negative, and each is within an inch of that share.
-- It can cover five sprawled sleepers, but then one at an edge of the bed is at least half bare. It
-  covers all six as spoons.
+- It can cover five sprawled sleepers, but always leaves out someone at an edge of the bed. It covers
+  all six as spoons.
 
 Every play:
-- A roll is allowed exactly when the sleepers are sprawled, the hem is loose, hasn't passed the
-  roller and is within 30 inches, and taking it would unwind whoever has the other end. So is a
-  heave, from an edge of the bed.
-- Whoever rolls or heaves was left out, ends up wound in the blanket, and bares someone who wasn't.
-- A heave leaves its sleeper with a figure of 60 and three others out. An ordinary roll leaves the
-  roller with less.
+- A sprawled sleeper can roll exactly when the hem on their side of the bed is loose, hasn't passed
+  their middle and is within 30 inches of it, and the roll would fully unwind anyone who is wound in
+  the other end. The same goes for a heave, which must also come from an edge of the bed.
+- Whoever rolls or heaves was left out, and ends up wound in the blanket. Someone else is newly left out.
+- A heave gives its sleeper a figure of 60, and leaves three others out. An ordinary roll gives less.
 - An elbow turns the next sleeper away from it, and a cold foot the next three. Either is allowed
   exactly when there are that many, none of them is left out, and the cloth has room to move.
 - Nobody ends up facing a new way except by a turn, and every turn has a cause: being left out as
   the play begins, a neighbor's elbow or foot, a bump from a neighbor whose turn comes earlier, the
-  cloth that they're wound in, or the feather. A turn that goes nowhere counts here, so it's only
-  tested that the neighbor really moves, and that a turn leaves a sleeper facing the right way.
+  cloth that they're wound in, or the feather. It's only tested that a neighbor who bumps someone
+  really moves, and that a turn leaves a sleeper facing the right way.
 
 Every night, booked or not:
 - Each play starts from the bed that the one before it left, and the first from the bed that the
   last left. The last is the knee, and it bares the sleeper who makes the first roll.
-- Everyone fits after the huddle, and somebody is left out after every other play.
-- There are seven to nine plays up to the heave, with at least three rolls, an elbow and a cold
-  foot, and no play before the heave leaves anyone with 60 inches.
+- Nobody is left out after the huddle, and somebody is after every other play.
+- There are seven to nine plays up to and including the heave, with at least three rolls, an elbow
+  and a cold foot. No play before the heave leaves anyone with 60 inches.
 - The tinker and the magistrate are in the bed, and the tinker has no cloth as the play that's
   chosen for his ankle begins.
 
 Finding a night:
-- Every seed gets its own night: the search for one ends, and never crashes. It gives up after
-  100,000 attempts, and then uses a reserve night that was found when the program was built.
-- On every seed, the night that's found for a booking has its guests in the bed, and its champion is
-  the one who heaves. It's only tested that one is always found.
-- The guest who is read from `--hardy` is always part of the booking. All else about them is only tested.
+- With no booking, every seed gets a night: the search ends, and never crashes. If 100,000 attempts
+  fail, it uses a reserve night, which is the same for all seeds.
+- A night that's found for a booking has its guests in the bed, and its champion is the one who
+  heaves. It's only tested that one is always found.
+- A guest who is taken as hardy is also booked.
 
 Names:
-- A name that's accepted has 1 to 12 code points, and differs from those before it by more than the
-  case of A to Z. Giving it changes nobody else's. Reading the options and showing the names are
-  only tested.
+- A name that's accepted has 1 to 12 code points, and giving it changes nobody else's.
+- It isn't the same as an earlier guest's, even ignoring the case of A to Z. Two names may still look
+  alike, as when an accent is typed in two ways.
 
 The compiler also checks that a final is made without a clock, a file or outside randomness.
 

@@ -1,10 +1,7 @@
 # Notes
 
 ## Open questions
-- May a hardy sleeper shiver before a turn of their own? The ticket wants no shivering and no play
-  changed, but a roll, the heave and the start of the squeeze have no cause except the cold. Rules 4
-  and 5 outrank it, so today they shiver just before those turns, and sleep through every other
-  draft. For them never to shiver, those rules would have to allow some other visible cause.
+None.
 
 ## Rules that must always hold
 1. The blanket never gains or loses cloth.
@@ -77,9 +74,9 @@
   `--hardy` is refused, even for the same role.
 - Where another would lie freezing, the hardy sleeper lies as if covered: their own color, a peaceful
   face, arms and legs at rest, and no shaking or shiver lines. The other five are unchanged.
-- They still start at whatever turns them. They still strike, and help to haul the cloth back from
-  the champion, without shivering for either.
+- They still start at whatever turns them. They still strike, without shivering for it.
 - They only feel the cold for a turn that it causes: their roll, their heave, or starting the
   squeeze. They shiver from when that play starts to build up, after any aside on the tinker's
-  ankle, until their turn ends.
+  ankle, until their turn ends. For the squeeze, that includes the haul before it. If someone else
+  starts the squeeze, they help to haul the cloth back from the champion without shivering.
 - The captions don't change. So "in the cold" and "the cold three" count a hardy sleeper who is left out.

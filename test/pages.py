@@ -1,13 +1,20 @@
 #!/usr/bin/env python3
 """Pastes finals into one web page, where each has to be drawn from its own parts."""
 import os
+import random
 import re
 import subprocess
 import xml.etree.ElementTree as xml
 
+ROLES = "tinker magistrate widow friar sailor midwife drover poet sergeant baker duchess astronomer"
+
 
 def final(*arguments):
     return subprocess.check_output([os.environ["PROGRAM"], *map(str, arguments)])
+
+
+def words(file):
+    return "".join(xml.fromstring(file).itertext())
 
 
 def references(svg):
@@ -30,6 +37,29 @@ def check_page(*files):
         assert parts and not borrowed, f"final {at + 1} doesn't use its own {borrowed}"
 
 
+def any_command_line(rng):
+    arguments = [rng.choice([4, 7])]
+    for role in rng.sample(ROLES.split(), rng.randrange(3)):
+        arguments += ["--guest", rng.choice([role, f"{role}={role[::-1]}"])]
+    for option in ["--champion", "--hardy"]:
+        arguments += rng.choice([[], [option, rng.choice(ROLES.split())]])
+    return arguments
+
+
 first, second = final(4), final(7, "--guest", "drover", "--champion", "tinker", "--hardy", "tinker")
 check_page(first, second)
 check_page(second, first)
+
+# Any finals that differ at all can share a page, even if it's only by a name or a shiver.
+rng = random.Random(0)
+near_misses = [[4], [4, "--hardy=astronomer"], [4, "--guest=baker=A"], [4, "--guest=baker=B"]]
+drawn = [any_command_line(rng) for _ in range(16)]
+check_page(*dict.fromkeys(final(*arguments) for arguments in near_misses + drawn))
+
+# The same final is the same file, however it was booked. In seed 4 the baker is champion anyway.
+assert final(4, "--guest", "poet", "--champion", "baker") == first
+
+# A name that looks like an id or a reference is still only text.
+plain = words(final(4, "--guest", "baker=Zed"))
+for name in ["a id='b'", 'a id="b"', "href='#bar'", 'href="#bar"', "='url(#bar)'", '="url(#bar)"']:
+    assert words(final(4, "--guest", f"baker={name}")) == plain.replace("Zed", name), name

@@ -18,7 +18,9 @@ None.
 12. A booked final keeps every rule that any final keeps.
 13. A name is only ever text, and always stands for the same sleeper.
 14. Making a booked guest hardy never changes a berth, a play, a figure or the loop's length.
-15. Without `--hardy`, every file is byte for byte what it was before there was that option.
+15. Without `--hardy`, every final looks, plays and reads as if there were no such option.
+16. A final looks the same whichever other finals share its page.
+17. Two command lines that give the same final give the same file.
 
 ## Other rules
 - The spec's "decisive roll" and "decisive heave" are one move, which slows as it happens and is then replayed.
@@ -47,7 +49,7 @@ None.
 - A booking has room for four besides the tinker and the magistrate, counting its champion and its
   hardy guest. The order of its options doesn't matter.
 - If the seed's own final has the booked guests and any booked champion, its berths, plays and
-  figures are kept. With no booking, the file is byte for byte what it was before there were any.
+  figures are kept. With no booking, a viewer sees what they did before there were any.
 - Otherwise the booking gets another night. Only there, an ordinary roll may wind 20, 25, 30, 35 or
   40 inches, whatever the sleeper's habit. It's chosen afresh for each roll, and whoever could roll
   with any of those lengths counts as able to get at the hem.

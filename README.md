@@ -13,6 +13,10 @@ Open the file in a web browser. A seed is any whole number from −2^63 to 2^63 
 may give the same contest. A loop lasts about a minute and a half, and takes about 2 MB. It needs no
 scripts or other files. It has only been viewed in Chromium.
 
+You can also paste the text of several finals into one web page, and each looks as it does alone.
+Two copies of the very same file share the first one's blanket, so don't hide, pause or start one
+without the other, or else use `<img>`.
+
 The blanket is 100 inches wide, so inches are also percentages. No two dyed stripes are the same
 color, and those that go round a sleeper can still be followed in the view from the footboard.
 
@@ -141,10 +145,13 @@ test/finals.py plays the finished SVGs of 17 seeds and nine bookings, and tests 
   the possession bar, and the stripes at the sleepers' chins. They match all the way down the bed
   while the cloth is still and the knee is down.
 - Whoever starts to turn has a shiver, a blow, a bump, a tug or the feather marked on them.
-- Each takes under three seconds, and six unbooked files and four booked ones haven't changed by a byte.
+- Each takes under three seconds. Six unbooked files and four booked ones haven't changed by a byte,
+  apart from a prefix on their ids.
 - In three finals, a hardy guest shows no sign of the cold at a moment when another sleeper shows
   them all. One who is covered all night changes no byte of the file.
 - Names, and captions that have them, are held to a width that fits, whatever the viewer's fonts.
+
+test/pages.py tests that finals in one page use none of each other's parts, even on the same seed.
 
 ## Where things are
 

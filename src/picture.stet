@@ -1,6 +1,7 @@
 // Puts the whole broadcast together as one SVG.
 import markup
 import random
+import xxh
 import ./animation
 import ./art/cloth
 import ./art/cues
@@ -48,7 +49,18 @@ pub fn of_seed(seed: Int, wanted: Booking, names: Names, hardy: Guest?) -> Text
     </svg>
 
     """
-  svg.xml()
+  with_own_ids(svg.xml())
+}
+
+// What comes before an id, or a reference to one. Each has a quote, which is escaped in any name.
+const id_openings: [Str; 6] = [` id='`, ` id="`, `href='#`, `href="#`, `='url(#`, `="url(#`]
+
+// Finals that are pasted into one web page share its ids, so each starts its own with a hash of the
+// whole file. A hash of the options would give two files for two ways of booking the same final.
+fn with_own_ids(take svg: Text) -> Text {
+  prefix = "f{xxh.xxh64(svg).hex(16)}-"
+  for opening in id_openings { svg = svg.replace(opening, "{opening}{prefix}") }
+  svg
 }
 
 fn through_camera(show: Broadcast, scene: Html) -> Html {

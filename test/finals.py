@@ -202,13 +202,26 @@ def run(*arguments):
     return subprocess.run([PROGRAM, *map(str, arguments)], capture_output=True)
 
 
+def with_plain_ids(file):
+    """The file without the prefix that all its ids have. pages.py tests that prefix."""
+    return file.replace(re.search(rb"id='(f[0-9a-f]{16}-)screen'", file)[1], b"")
+
+
+def parse(file):
+    return xml.fromstring(with_plain_ids(file))
+
+
+def digest(*arguments):
+    return hashlib.sha256(with_plain_ids(run(*arguments).stdout)).hexdigest()[:16]
+
+
 def check_final(*arguments):
     print(*arguments)
     started = os.times().children_user
     result = run(*arguments)
     assert os.times().children_user - started < 3, "a final takes under three seconds"
     assert (result.returncode, result.stderr) == (0, b""), result.stderr
-    svg = xml.fromstring(result.stdout)
+    svg = parse(result.stdout)
     check_loop(svg)
     check_cloth(svg)
     check_possession(svg)
@@ -291,7 +304,7 @@ def contest(film):
 
 def check_hardy(seed, role, *booking):
     film = check_final(seed, "--hardy", role, *booking)
-    plain = Playback(xml.fromstring(run(seed, *(booking or guests(role))).stdout))
+    plain = Playback(parse(run(seed, *(booking or guests(role))).stdout))
     assert contest(film) == contest(plain), "being hardy changed the night"
     return film
 
@@ -318,7 +331,7 @@ lost = run(3, "--out", "missing/final.svg")
 assert lost.returncode == 1 and b"missing/final.svg" in lost.stderr, lost
 
 # These are the files from before there were bookings.
-for seed, digest in {
+for seed, pinned in {
     4: "b7e05db660133563",
     0: "4614bfc3f0943392",
     2: "66cf85c75b963eb6",
@@ -326,11 +339,11 @@ for seed, digest in {
     167: "cd165b1c3a4aef57",
     -1: "9a181c5d39488a20",
 }.items():
-    assert hashlib.sha256(run(seed).stdout).hexdigest().startswith(digest), seed
+    assert digest(seed) == pinned, seed
 
 film = check_final(4, *guests("tinker=Sam", "magistrate=Aunt Jo", "baker=Zoë"))
 assert plates(film) == ["Sam", "Aunt Jo", "POET", "FRIAR", "ASTRONOMER", "Zoë"]
-assert champion(film) == "Zoë" and animations(film.svg) == animations(xml.fromstring(run(4).stdout))
+assert champion(film) == "Zoë" and animations(film.svg) == animations(parse(run(4).stdout))
 
 film = check_final(4, "--champion", "widow")
 assert champion(film) == "WIDOW" and plates(film).index("WIDOW") in (0, 5)
@@ -355,16 +368,16 @@ not_utf8 = run(4, "--guest", os.fsdecode(b"poet=Zo\xeb"))
 assert (not_utf8.returncode, not_utf8.stdout) == (2, b""), not_utf8
 
 # These are the files from before anyone was hardy.
-for booking, digest in {
+for booking, pinned in {
     "4 --guest tinker=Sam --guest baker=Zoë": "ed7e449654ba1d5e",
     "4 --champion widow": "f65cae0de62c78ed",
     "3 --guest sailor": "da9493e0ee0db915",
     "7 --guest drover --guest poet --guest duchess --champion astronomer": "2346a298e0020104",
 }.items():
-    assert hashlib.sha256(run(*booking.split()).stdout).hexdigest().startswith(digest), booking
+    assert digest(*booking.split()) == pinned, booking
 
 film = check_hardy(4, "astronomer")
-assert contest(film) == contest(Playback(xml.fromstring(run(4).stdout)))
+assert contest(film) == contest(Playback(parse(run(4).stdout)))
 check_sleeps_on(film, 22, "ASTRONOMER", 0, shivering="BAKER")
 
 film = check_hardy(3, "sailor")

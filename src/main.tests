@@ -102,3 +102,22 @@ test "a name heads its caption, before the role and the habit, and is in the com
     expect svg.contains(">THE BAKER<") and svg.contains(">Bess Barm · must be left somewhere warm<")
   })
 }
+
+test "a name's own last mark ends a sentence" with scenarios {
+  set_time_limit(120s)
+  with_tool(() => {
+    initials = run_command("4 --guest 'baker=Sam B.' --guest tinker=J.R.").stdout
+    for caption in [
+      "A classic turnover from Sam B. That bares two.",
+      "Something has changed in Sam B. Even the mice have stopped.",
+      "Over goes Sam B., for 45 inches. Two out in the cold.",
+      "There. J.R.’s ankle. You cannot leave that unmarked at this level.",
+    ] {
+      expect initials.contains(">{caption}<")
+    }
+
+    asked = run_command("4 --guest 'baker=Who?' --guest poet=Zoe --guest friar=Zoë").stdout
+    expect asked.contains(">A classic turnover from Who? That bares two.<")
+    expect asked.count(">Zoe</text>") == 2 and asked.count(">Zoë</text>") == 2
+  })
+}

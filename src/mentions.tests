@@ -99,3 +99,34 @@ test "with all six named, each caption names whom it did, and is still short eno
     }
   }
 }
+
+// Some have an invisible character after the mark, which a reader doesn't see.
+const closing_marks: List<Text> = [".", "!", "?", "…", "...", "!\u{fe0f}", ". \u{200b}"]
+
+test "in any caption, a name's closing mark takes the place of a period and of nothing else" {
+  set_time_limit(120s)
+  kind = each(Kind.all)
+  for seed in 0..20 {
+    var rng = random.new(seed)
+    show = Broadcast(samples.stage(edit rng, kind))
+    guests = show.night.guests
+    tagged = named(guests.map(guest => (guest, tag(guest))))
+    captions = commentary.write(rng, show)
+    for ending in closing_marks + ["", ".x", "'", ",", "\u{200d}"] {
+      given = named(guests.map(guest => (guest, ending_in(ending, guest))))
+      for caption in captions {
+        var expected = spoken(caption, guests, tagged)
+        for guest in guests {
+          if closing_marks.has(ending) { expected = expected.replace("{tag(guest)}.", tag(guest)) }
+          expected = expected.replace(tag(guest), ending_in(ending, guest))
+        }
+
+        expect spoken(caption, guests, given) == expected
+      }
+    }
+  }
+}
+
+fn ending_in(ending: Str, guest: Guest) -> Text {
+  "{Int(guest)}{["Sam", "דני", "美咲", "علي"][Int(guest) % 4]}{ending}"
+}

@@ -1,7 +1,8 @@
 # Notes
 
 ## Open questions
-None.
+- Should another script's own closing marks, such as 。 or ؟, also take the place of a sentence's
+  period? The ticket lists . ! ? and …, so today only those do, after a name in any script.
 
 ## Rules that must always hold
 1. The blanket never gains or loses cloth.
@@ -66,6 +67,8 @@ None.
   name in quotes.
 - A name is shown as typed. It replaces the role on the headboard, on the possession bar and in the
   commentary. It heads the name caption, followed by "the poet · " and the habit.
+- Where a name that ends in . ! ? or … ends a sentence, no period is added, even if invisible
+  characters follow the mark. A comma, ’s or … follows it as it would any name.
 - No line calls a named sleeper he or she, or the like.
 - Even the widest names stay readable and inside their plates and shares, and no caption reaches the
   view from the footboard. What's too wide is condensed, and never cut short.

@@ -115,6 +115,7 @@ Bookings and names:
 - A final that suits a booking is kept, and neither names nor the order of the options change it.
 - Seeds 0 to 19 give two of the hardest bookings at least five different contests.
 - A name stands wherever its role would, as plain text, and no line calls its owner he or she.
+- A name that ends in . ! ? or … gets no period after it, and the rest of the caption is unchanged.
 
 The hardy guest:
 - Making a booked guest hardy changes nothing in any frame but how cold that sleeper looks.

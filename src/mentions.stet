@@ -31,6 +31,7 @@ pub fn pieces(caption: Caption, guests: Cast, names: Names) -> List<Piece> {
     found.push(:words(rest[..at]))
     found.push(:name(if is_mistakable(name, guests, names) { "“{name}”" } else { name }))
     rest = rest[at + mention(guest).size..]
+    if has_closing_mark(name) { rest = rest.trim_prefix(".") }
   }
 
   found.push(:words(rest))
@@ -38,6 +39,10 @@ pub fn pieces(caption: Caption, guests: Cast, names: Names) -> List<Piece> {
 }
 
 fn mention(guest: Guest) -> Text { "the {guest.name}" }
+
+fn has_closing_mark(name: Str) -> Bool {
+  names.visible(name).char_list().last() is some('.' | '!' | '?' | '…')
+}
 
 // Where the words first mention a sleeper who has a name, who that is, and the name.
 fn first_mention(words: Str, guests: Cast, names: Names) -> (Int, Guest, Text)? {

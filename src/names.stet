@@ -30,13 +30,22 @@ pub fn Names.give(edit self, guest: Guest, typed: Str) {
       and every _, other in old @given { not other.equals_no_case_ascii(name) }
   }
 
-  name = unicode.trim_where(typed, c => unicode.category(c) is :space_separator)
+  name = trim_spaces(typed)
   if name.is_empty() { fail Problem.empty }
   if name.char_list().any(c => not is_text(c)) { fail Problem.not_text }
   if name.char_count() > max_characters { fail Problem.too_long }
   if Guest.from_name(name.lower_ascii()) is not none { fail Problem.a_role }
   if @given.any((_, other) => other.equals_no_case_ascii(name)) { fail Problem.taken }
   @given[guest] = name
+}
+
+// What a reader sees of a name.
+pub fn visible(name: Str) -> Text {
+  trim_spaces(Text.from_chars(name.char_list().filter(c => not unicode.is_default_ignorable(c))))
+}
+
+fn trim_spaces(text: Str) -> Str {
+  unicode.trim_where(text, c => unicode.category(c) is :space_separator)
 }
 
 // Besides the plain control characters, this rules out those that break a line or turn the words

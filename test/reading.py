@@ -3,6 +3,7 @@
 import html
 import json
 import os
+import random
 import re
 import shutil
 import subprocess
@@ -48,15 +49,29 @@ def check_names(seed, names, readings):
     """Each name has its one reading everywhere, and all that's around it stays in order."""
     guests = [f"--guest={role}={name}" for role, name in names.items()]
     lines = read(subprocess.check_output([os.environ["PROGRAM"], str(seed), *guests]).decode())
-    any_name = "|".join(map(re.escape, names.values()))
+    pattern = "|".join(map(re.escape, names.values()))
     for name in names.values():
         assert sum(text == name for text, _ in lines) == 2, "it's on a plate and on the bar"
     for text, seen in lines:
-        if re.search(any_name, text):
-            expected = re.sub(any_name, lambda name: readings[name[0]], text).replace(" ", "")
+        if re.search(pattern, text):
+            expected = re.sub(pattern, lambda name: readings[name[0]], text).replace(" ", "")
             assert seen == expected, f"{text!a} is drawn as {seen!a}"
+
+
+def any_name(rng, word):
+    return rng.choice(["", "", "2 ", "(", "'"]) + word + rng.choice([*".!?…')", " 2", " Jo", " ש."])
 
 
 # These read from right to left, so each one's last mark is at its left end.
 names = {"baker": "ג'ורג'", "tinker": "דני כ."}
 check_names(4, names, {name: name[::-1] for name in names.values()})
+
+# Whatever its scripts, digits and marks, a name reads as the browser shows it on its own.
+rng = random.Random(0)
+words = ["שרה", "דני", "عمر", "مريم", "Zoë", "Юля"]
+roles = ["tinker", "magistrate", "poet", "friar", "astronomer", "baker"]
+casts = [dict(zip(roles, (any_name(rng, word) for word in rng.sample(words, 6)))) for _ in range(6)]
+alone = "".join(f"<p><bdi>{html.escape(name)}</bdi>" for cast in casts for name in cast.values())
+readings = dict(read(alone))
+for seed, cast in enumerate(casts):
+    check_names(seed, cast, readings)

@@ -67,6 +67,8 @@
   name in quotes.
 - A name is shown as typed. It replaces the role on the headboard, on the possession bar and in the
   commentary. It heads the name caption, followed by "the poet · " and the habit.
+- A name reads in the direction of its first letter, the same way wherever it appears. The figures
+  and words around it keep their order.
 - Where a name that ends in . ! ? or … ends a sentence, no period is added, even if invisible
   characters follow the mark. A comma, ’s or … follows it as it would any name.
 - No line calls a named sleeper he or she, or the like.

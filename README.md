@@ -154,6 +154,9 @@ test/finals.py plays the finished SVGs of 17 seeds and nine bookings, and tests 
 
 test/pages.py tests that finals in one page use none of each other's parts, even on the same seed.
 
+test/reading.py has Chromium lay out seven finals. It tests that each name reads the same way in
+every place, with the words around it in order. Without Chromium, it's skipped.
+
 ## Where things are
 
 | In src/ | What it does |

@@ -16,6 +16,10 @@ PEACEFUL_FACE = "M-23-3q8 8 16 0M7-3q8 8 16 0M-8 24q8 7 16 0"
 FREEZING = {"blue", "awake", "hugging", "shaking", "lines"}
 
 
+def words_in(element):
+    return "".join(element.itertext())
+
+
 def check_loop(svg):
     animations = svg.findall(".//*[@keyTimes]")
     assert len({each.get("dur") for each in animations}) == 1, "the parts would drift apart"
@@ -77,7 +81,7 @@ def check_bar(film, figures):
     assert len(shares) == 6 and set(edges[0]) == {0}
     for berth, (share, plate) in enumerate(zip(shares, film.nameplates())):
         assert share.find("{*}path").get("fill") == plate.find("*[@x='40']").get("fill")
-        assert share.findtext(".//{*}text") == plate.findtext("{*}text")
+        assert words_in(share.find(".//{*}text")) == words_in(plate.find("{*}text"))
         assert film.figure(share) == figures[berth]
         for frame, shown in enumerate(figures[berth]):
             # A figure is rounded at each end, and each edge may stray by a third of a unit.
@@ -179,13 +183,13 @@ def check_causes(film):
 
 def check_calls(svg):
     nameplates = {
-        plate.findtext("{*}text"): keyframes(plate.find(".//*[@calcMode='discrete']"))
+        words_in(plate.find("{*}text")): keyframes(plate.find(".//*[@calcMode='discrete']"))
         for plate in svg.findall(".//*[@x='-72']/..")
     }
     calls = []
     for caption in svg.findall(".//*[@font-style='italic']/.."):
-        name = caption.findtext(".//{*}tspan").removeprefix("THE ")
-        words = "".join(caption.find("*[@font-style='italic']").itertext())
+        name = words_in(caption.find(".//{*}tspan")).removeprefix("THE ")
+        words = words_in(caption.find("*[@font-style='italic']"))
         times, opacities = keyframes(caption.find("*[@keyTimes]"))
 
         # The play has landed by the time that its caption starts to fade.
@@ -238,12 +242,12 @@ def check_final(*arguments):
 
 
 def plates(film):
-    return [plate.findtext("{*}text") for plate in film.nameplates()]
+    return [words_in(plate.find("{*}text")) for plate in film.nameplates()]
 
 
 def champion(film):
     [plate] = [plate for plate in film.nameplates() if 60 in film.figure(plate)]
-    return plate.findtext("{*}text")
+    return words_in(plate.find("{*}text"))
 
 
 def animations(svg):
@@ -253,14 +257,14 @@ def animations(svg):
 def check_fit(film, names):
     """Text with a name in it is held to a length, so it fits whatever the viewer's fonts are."""
     for name in names:
-        plate, share = [text for text in film.svg.iterfind(".//{*}text") if text.text == name]
+        plate, share = [text for text in film.svg.iterfind(".//{*}text") if words_in(text) == name]
 
         # A plate is dark from -72 to 40, and a name starts to show in a share of 14 inches.
         half = float(plate.get("textLength")) / 2
         assert -72 < float(plate.get("x")) - half and float(plate.get("x")) + half < 40
         assert float(share.get("x")) + float(share.get("textLength")) <= 14 * 8
     for line in film.svg.findall(".//*[@font-style='italic']"):
-        if any(name in "".join(line.itertext()) for name in names):
+        if any(name in words_in(line) for name in names):
             assert float(line.get("x")) + float(line.get("textLength")) < 852, "the footboard view"
 
 
@@ -298,7 +302,7 @@ def contest(film):
         [film.figure(plate) for plate in film.nameplates()],
         film.by_id("blanket")[0].attrib,
         list(turn_starts(film)),
-        ["".join(text.itertext()) for text in film.svg.iterfind(".//{*}text")],
+        [words_in(text) for text in film.svg.iterfind(".//{*}text")],
     )
 
 

@@ -61,7 +61,7 @@ fn plate_label(guest: Guest, names: Names) -> Html {
   """
     <clipPath id='plate{Int(guest)}'><path d='M-72-13h112v26h-112z'/></clipPath>
     <text x='-16' y='5' fill='#fff' font-size='13' font-weight='bold' text-anchor='middle' clip-path='url(#plate{Int(guest)})'
-     textLength='{typeset.length(name, :bold_sans, 13.0, plate_room)}' lengthAdjust='spacingAndGlyphs' xml:space='preserve'>{name}</text>
+     textLength='{typeset.length(name, :bold_sans, 13.0, plate_room)}' lengthAdjust='spacingAndGlyphs' xml:space='preserve'>{typeset.isolated(name)}</text>
     """
 }
 
@@ -71,7 +71,7 @@ fn share_label(guest: Guest, names: Names) -> Html {
 
   """
     <text x='34' y='18.5' font-size='11.5' font-weight='bold'
-     textLength='{typeset.length(name, :bold_sans, 11.5, share_room)}' lengthAdjust='spacingAndGlyphs' xml:space='preserve'>{name}</text>
+     textLength='{typeset.length(name, :bold_sans, 11.5, share_room)}' lengthAdjust='spacingAndGlyphs' xml:space='preserve'>{typeset.isolated(name)}</text>
     """
 }
 

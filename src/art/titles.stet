@@ -46,7 +46,7 @@ fn lettering(show: Broadcast, names: Names, caption: Caption) -> Html {
     if names.of(guest) is some(name) {
       heading = """
         <tspan font-weight='bold' fill='{color}'
-         textLength='{typeset.length(name, :bold_sans, 17.0, heading_room)}' lengthAdjust='spacingAndGlyphs' xml:space='preserve'>{name}</tspan>
+         textLength='{typeset.length(name, :bold_sans, 17.0, heading_room)}' lengthAdjust='spacingAndGlyphs' xml:space='preserve'>{typeset.isolated(name)}</tspan>
         """
       note = "the {guest.name} · {habit}"
     } else {
@@ -75,18 +75,12 @@ fn spoken_line(pieces: [Piece]) -> Html {
     """
 }
 
-// Two names that read from right to left would swap places in a line, unless each is kept apart.
-// No script before Hebrew's block reads that way.
 fn in_place(piece: Piece) -> Html {
-  if piece is :name(name) and name.char_list().any(c => c >= '\u{590}') {
-    return "<tspan unicode-bidi='plaintext'>{name}</tspan>"
+  match piece {
+    :words(words) => "{words}"
+    :name(name) => typeset.isolated(name)
   }
-
-  "{piece.shown()}"
 }
-
-expect in_place(:name("Zoë")).text() == "Zoë"
-expect in_place(:name("שרה")).text().starts_with("<tspan unicode-bidi=")
 
 const inns: [Str; 8] = [
   "THE DROWSY OX",

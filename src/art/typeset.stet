@@ -1,6 +1,19 @@
-// Estimates how wide text is. The viewer chooses the fonts, so wherever there's a name, the SVG
-// holds the text to that width or to the room that it has. A poor estimate can't make it overflow.
+// Sets names, and estimates how wide text is. The viewer chooses the fonts, so wherever there's a
+// name, the SVG holds the text to that width or to the room that it has. A poor estimate can't make
+// it overflow.
+import markup
 import unicode
+
+// A name that takes its direction from its own letters. Otherwise one that reads from right to left
+// would have its last mark at its start, and two would swap places in a line. No script before
+// Hebrew's block reads that way.
+pub fn isolated(name: Str) -> Html {
+  if name.char_list().all(c => c < '\u{590}') { return "{name}" }
+  "<tspan unicode-bidi='plaintext'>{name}</tspan>"
+}
+
+expect isolated("Zoë").text() == "Zoë"
+expect isolated("שרה").text().starts_with("<tspan unicode-bidi=")
 
 pub type Face = bold_sans | italic_serif
 

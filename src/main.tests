@@ -46,6 +46,9 @@ const refusals: List<(Text, Text)> = [
   ("--guest 'poet=Sa\tm'", "control character"),
   ("--guest poet=Widow", "is a role"),
   ("--guest poet=Sam --guest 'baker= SAM '", "another guest's name"),
+  ("--guest baker=Zoë --guest tinker=Zoe\u{308}", "the tinker's name is another guest's name"),
+  ("--guest baker=POET\u{200b}", "the baker's name is a role"),
+  ("--guest baker=\u{200d}", "the baker's name is empty"),
   ("--guest poet --guest poet", "more than one --guest"),
   ("--champion poet --champion widow", "one --champion"),
   ("--champion=poet --champion=poet", "one --champion"),

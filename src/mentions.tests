@@ -40,6 +40,11 @@ test "a name that reads as an unnamed sleeper's role is put in quotes" {
   expect reworded("The baker pays.", [(:baker, "the widow")]) == "the widow pays."
 }
 
+test "so is one that only differs from that role in ways that can't be seen" {
+  name = each("the poet\u{200b}", "\u{2060} THE POET", "the po\u{ad}et")
+  expect reworded("The baker finds the poet.", [(:baker, name)]) == "“{name}” finds the poet."
+}
+
 test "an unnamed sleeper's lines stay as they are" {
   line = form(:tinker).enduring[0]
   expect reworded(line, [(:poet, "Sam")]) == line

@@ -39,3 +39,47 @@ test "two guests' names differ by more than the case of A to Z" {
   names.give(:baker, "ZOË")
   expect names.of(:poet) == "Zoë" and names.of(:baker) == "ZOË"
 }
+
+fn beside(earlier: Str, typed: Str) -> Text {
+  var names = Names()
+  names.give(:poet, earlier)
+  names.give(:baker, typed)
+  names.of(:baker) else panic("it was just given")
+}
+
+fn characters_where(is_wanted: fn(Char) -> Bool) -> List<Char> {
+  List.filled_by(0x110000, code => Char.of(u32(code))).filter_map(c => c).filter(is_wanted)
+}
+
+test "no invisible character makes a new name, wherever it's put" {
+  set_time_limit(120s)
+  for c in characters_where(c => unicode.is_default_ignorable(c)) {
+    expect kept("{c} {c}\u{3000}{c}") fails :empty
+    if c.is_unsafe_to_print() {
+      expect kept("Zo{c}ë") fails :not_text
+      continue
+    }
+
+    expect kept("{c} PO{c}ET {c}") fails :a_role
+    expect beside("Zoë", "{c} Zoe{c}\u{308} {c}") fails :taken
+    expect beside("Z{c}oë", "Zoë") fails :taken
+    expect kept("{c} Zo{c}ë") == "{c} Zo{c}ë"
+    expect kept("Zoë{"{c}".repeat(10)}") fails :too_long
+  }
+}
+
+test "nor does the case of any letter, or the way that its accents are typed" {
+  set_time_limit(120s)
+  for c in characters_where(c => unicode.is_letter(c)) {
+    // The capital of a dotless ı is I, which Unicode pairs with i.
+    if c == 'ı' { continue }
+    for other in [unicode.upper("{c}"), unicode.lower("{c}"), unicode.nfd("{c}")] {
+      if other != "{c}" { expect beside("{c}", other) fails :taken }
+    }
+  }
+}
+
+test "accents count, and so does any other difference, even between look-alikes" {
+  (earlier, typed) = each(("Zoë", "Zoe"), ("Ann", "\u{410}nn"), ("Jo", "Ｊｏ"), ("Jo Jo", "JoJo"))
+  expect beside(earlier, typed) == typed
+}

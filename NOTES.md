@@ -17,7 +17,7 @@
 10. Whatever else a caption reports is seen to happen in that play: who rolls, strikes or is struck, who is bared and how many, and whose knee comes up.
 11. Every booking that isn't refused is honored, on every seed: its guests are in the bed, and its champion heaves.
 12. A booked final keeps every rule that any final keeps.
-13. A name is only ever text, and always stands for the same sleeper.
+13. A name is only ever text, and always stands for the same sleeper. It reads as typed wherever it appears, and is never blank.
 14. Making a booked guest hardy never changes a berth, a play, a figure or the loop's length.
 15. Without `--hardy`, every final looks, plays and reads as if there were no such option.
 16. A final looks the same whichever other finals share its page.
@@ -59,8 +59,12 @@
 
 ### Names
 - Spaces at a name's ends are dropped, including no-break and ideographic ones. It then has 1 to 12
-  code points, and no control character. It isn't a role or another guest's name, ignoring the case
-  of A to Z.
+  code points, and no control character. It isn't a role or another guest's name.
+- Wherever a name is compared with another or with a role, Unicode's default ignorable characters
+  are left out, and then the spaces at its ends, case in any script, and whether an accent is one
+  character or two. A name with nothing left is empty. One that's accepted is still counted and
+  shown as typed.
+- Case follows Unicode's default rules. So Strauß is STRAUSS, but Turkish ı and İ don't pair with I and i.
 - Direction marks, line separators and what an SVG can't hold (U+FFFE, U+FFFF and bytes that aren't
   UTF-8) are refused too. Joiners, which Persian and emoji need, are accepted.
 - A name such as "the poet" is accepted. If the poet is in that bed unnamed, the commentary puts the

@@ -40,6 +40,10 @@ night stays the same.
 A name has 1 to 12 characters of any script, once the spaces at its ends are dropped. It can't have
 a control character, or be a role or another guest's name. A wide one is condensed to fit.
 
+Invisible characters, case and the way that an accent is typed don't make a name different, and a
+name with nothing to see is refused as empty. Accents count, so Zoe can lie beside Zoë. Other
+look-alikes, such as Latin A and Cyrillic А, are accepted, so two names can still look the same.
+
 ## A hardy guest
 
     tmp/main 9 --guest widow=Gran --hardy widow -o final.svg
@@ -102,8 +106,8 @@ Finding a night:
 
 Names:
 - A name that's accepted has 1 to 12 code points, and giving it changes nobody else's.
-- It isn't the same as an earlier guest's, even ignoring the case of A to Z. Two names may still look
-  alike, as when an accent is typed in two ways.
+- It isn't found to be empty, or to match an earlier guest's. What that comparison ignores is only
+  tested.
 
 The compiler also checks that a final is made without a clock, a file or outside randomness.
 
@@ -115,6 +119,8 @@ Bookings and names:
 - A final that suits a booking is kept, and neither names nor the order of the options change it.
 - Seeds 0 to 19 give two of the hardest bookings at least five different contests.
 - A name stands wherever its role would, as plain text, and no line calls its owner he or she.
+- No invisible character, no letter's case and no way of typing an accent makes a name new. The
+  exception is Turkish, whose ı and İ aren't paired with I and i.
 - A name that ends in . ! ? or … gets no period after it, and the rest of the caption is unchanged.
 
 The hardy guest:

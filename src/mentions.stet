@@ -2,7 +2,7 @@
 // commentator's words are searched, so a name is never taken for part of a line.
 import ./cast { Cast, Guest }
 import ./commentary { Caption }
-import ./names { Names }
+import ./names { Names, key, visible }
 
 pub type Piece = words(Text) | name(Text)
 
@@ -41,7 +41,7 @@ pub fn pieces(caption: Caption, guests: Cast, names: Names) -> List<Piece> {
 fn mention(guest: Guest) -> Text { "the {guest.name}" }
 
 fn has_closing_mark(name: Str) -> Bool {
-  names.visible(name).char_list().last() is some('.' | '!' | '?' | '…')
+  visible(name).char_list().last() is some('.' | '!' | '?' | '…')
 }
 
 // Where the words first mention a sleeper who has a name, who that is, and the name.
@@ -54,5 +54,5 @@ fn first_mention(words: Str, guests: Cast, names: Names) -> (Int, Guest, Text)? 
 
 // A baker can be named "the poet". Beside an unnamed poet, the line would credit the wrong sleeper.
 fn is_mistakable(name: Str, guests: Cast, names: Names) -> Bool {
-  guests.any(guest => names.of(guest) is none and name.equals_no_case_ascii(mention(guest)))
+  guests.any(guest => names.of(guest) is none and key(name) == key(mention(guest)))
 }

@@ -27,17 +27,22 @@ pub fn Names.give(edit self, guest: Guest, typed: Str) {
   claim if succeeds {
     @given.get(guest) is some(name)
       and 1 <= name.char_count() <= 12
-      and every _, other in old @given { not other.equals_no_case_ascii(name) }
+      and not visible(name).is_empty()
+      and every _, other in old @given { key(other) != key(name) }
   }
 
   name = trim_spaces(typed)
-  if name.is_empty() { fail Problem.empty }
+  if visible(name).is_empty() { fail Problem.empty }
   if name.char_list().any(c => not is_text(c)) { fail Problem.not_text }
   if name.char_count() > max_characters { fail Problem.too_long }
-  if Guest.from_name(name.lower_ascii()) is not none { fail Problem.a_role }
-  if @given.any((_, other) => other.equals_no_case_ascii(name)) { fail Problem.taken }
+  if Guest.from_name(key(name)) is not none { fail Problem.a_role }
+  if @given.any((_, other) => key(other) == key(name)) { fail Problem.taken }
   @given[guest] = name
 }
+
+// What names and roles are compared by. It leaves out invisible characters, the spaces at the ends,
+// case, and how an accent was typed.
+pub fn key(name: Str) -> Text { unicode.name_key(visible(name)) }
 
 // What a reader sees of a name.
 pub fn visible(name: Str) -> Text {

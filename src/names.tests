@@ -30,14 +30,14 @@ test "a name isn't any role, in any case" {
   expect kept(each("{role}", " {role.upper_ascii()} ")) fails :a_role
 }
 
-test "two guests' names differ by more than the case of A to Z" {
+test "two guests' names differ by more than case" {
   var names = Names()
   names.give(:poet, "Zoë")
-  expect names.give(:baker, " zOë ") fails :taken
+  expect names.give(:baker, each(" zOë ", "ZOË")) fails :taken
   expect names.of(:baker) is none
 
-  names.give(:baker, "ZOË")
-  expect names.of(:poet) == "Zoë" and names.of(:baker) == "ZOË"
+  names.give(:baker, "ZOE")
+  expect names.of(:poet) == "Zoë" and names.of(:baker) == "ZOE"
 }
 
 fn beside(earlier: Str, typed: Str) -> Text {

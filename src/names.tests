@@ -83,3 +83,18 @@ test "accents count, and so does any other difference, even between look-alikes"
   (earlier, typed) = each(("Zoë", "Zoe"), ("Ann", "\u{410}nn"), ("Jo", "Ｊｏ"), ("Jo Jo", "JoJo"))
   expect beside(earlier, typed) == typed
 }
+
+test "a name that would be drawn blank is empty, though a blank may be part of one" {
+  c = each(
+    '\u{2800}',
+    '\u{fff9}',
+    '\u{fffa}',
+    '\u{fffb}',
+    '\u{fffc}',
+    '\u{1d159}',
+    '\u{13441}',
+    '\u{13442}',
+  )
+  expect kept(each("{c}", "{c} \u{200b}\u{a0}{c}")) fails :empty
+  expect beside("⠁⠃", "⠁{c}⠃") == "⠁{c}⠃"
+}

@@ -64,6 +64,8 @@
   are left out, and then the spaces at its ends, case in any script, and whether an accent is one
   character or two. A name with nothing left is empty. One that's accepted is still counted and
   shown as typed.
+- A name is also empty if it has only spaces and other blanks: U+2800 (Braille's), U+FFF9 to U+FFFC,
+  U+13441, U+13442 and U+1D159. Beside anything visible, they count like any character.
 - Case follows Unicode's default rules. So Strauß is STRAUSS, but Turkish ı and İ don't pair with I and i.
 - Direction marks, line separators and what an SVG can't hold (U+FFFE, U+FFFF and bytes that aren't
   UTF-8) are refused too. Joiners, which Persian and emoji need, are accepted.

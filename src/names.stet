@@ -27,12 +27,12 @@ pub fn Names.give(edit self, guest: Guest, typed: Str) {
   claim if succeeds {
     @given.get(guest) is some(name)
       and 1 <= name.char_count() <= 12
-      and not visible(name).is_empty()
+      and not looks_empty(name)
       and every _, other in old @given { key(other) != key(name) }
   }
 
   name = trim_spaces(typed)
-  if visible(name).is_empty() { fail Problem.empty }
+  if name.is_empty() or looks_empty(name) { fail Problem.empty }
   if name.char_list().any(c => not is_text(c)) { fail Problem.not_text }
   if name.char_count() > max_characters { fail Problem.too_long }
   if Guest.from_name(key(name)) is not none { fail Problem.a_role }
@@ -47,6 +47,15 @@ pub fn key(name: Str) -> Text { unicode.name_key(visible(name)) }
 // What a reader sees of a name.
 pub fn visible(name: Str) -> Text {
   trim_spaces(Text.from_chars(name.char_list().filter(c => not unicode.is_default_ignorable(c))))
+}
+
+fn looks_empty(name: Str) -> Bool { visible(name).char_list().all(c => draws_nothing(c)) }
+
+// Besides spaces, there are the blanks of Braille, music and hieroglyphs, and the stand-ins for a
+// note or an object. Unicode doesn't call them ignorable.
+fn draws_nothing(c: Char) -> Bool {
+  unicode.category(c) is :space_separator
+    or c is '\u{2800}' | '\u{1d159}' | '\u{13441}' | '\u{13442}' | '\u{fff9}'..='\u{fffc}'
 }
 
 fn trim_spaces(text: Str) -> Str {

@@ -57,6 +57,7 @@ const refusals: List<(Text, Text)> = [
   ("--hardy astronomer --hardy friar", "one --hardy"),
   ("--hardy=poet --hardy poet", "one --hardy"),
   ("--guest widow --guest friar --guest sailor --champion poet --hardy drover", "room for four"),
+  ("--guest widow --guest friar --guest sailor --guest poet --hardy drover", "and hardy guest"),
 ]
 
 test "a booking that's refused says why, and writes nothing" with scenarios {

@@ -40,3 +40,14 @@ test "in a full bed, only one of its six can be hardy" {
   expect parse(three, "poet", each("tinker", "magistrate", "widow", "poet")).booking
     == parse(three, "poet").booking
 }
+
+test "however a bed is overfilled, the refusal counts everyone who may have taken a place" {
+  (champion, hardy) = (each<Text?>(none, "widow", "drover"), each<Text?>(none, "widow", "baker"))
+  var entries: List<Text> = ["widow", "friar", "sailor", "poet"]
+  if champion != "drover" and hardy != "baker" { entries.push("duchess") }
+
+  var said = ""
+  _ = parse(entries, champion, hardy) catch e { said = "{e.message()}" }
+  expect said
+    == "there's only room for four besides the tinker and the magistrate, counting any champion and hardy guest"
+}

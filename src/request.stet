@@ -16,8 +16,7 @@ pub fn Refusal.message(self) -> LogLine {
   match self {
     :unknown_role(word) => "there's no role {word}. The roles are {all_roles()}"
     :booked_twice(guest) => "the {guest.name} is in more than one --guest"
-    :no_room =>
-      "there's only room for four besides the tinker and the magistrate, counting the champion"
+    :no_room => "there's only room for four besides the tinker and the magistrate, counting any champion and hardy guest"
     :bad_name(guest, problem) => "the {guest.name}'s name {problem.message}"
   }
 }

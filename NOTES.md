@@ -3,6 +3,8 @@
 ## Open questions
 - Should another script's own closing marks, such as 。 or ؟, also take the place of a sentence's
   period? The ticket lists . ! ? and …, so today only those do, after a name in any script.
+- Does rule 16 cover two copies of the very same file? They have the same ids, so the second only
+  looks right while the first is on show and in step with it. Only `<img>` would keep them apart.
 
 ## Rules that must always hold
 1. The blanket never gains or loses cloth.

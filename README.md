@@ -55,7 +55,7 @@ stay the same.
 
 They still make their own plays, and nobody turns over without a cause that you can see. So the cold
 does get through to them just before they roll, heave or start the squeeze into spoons, and then
-they shiver like anyone else.
+they shiver like anyone else. For the squeeze, that includes the haul before it.
 
 ## What's proved
 
@@ -106,8 +106,8 @@ Finding a night:
 
 Names:
 - A name that's accepted has 1 to 12 code points, and giving it changes nobody else's.
-- It isn't found to be empty, or to match an earlier guest's. What that comparison ignores is only
-  tested.
+- It has passed the checks for a blank name and for an earlier guest's. Which characters are blank,
+  and which names count as the same, is only tested.
 
 The compiler also checks that a final is made without a clock, a file or outside randomness.
 

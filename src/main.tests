@@ -50,7 +50,9 @@ const refusals: List<(Text, Text)> = [
   ("--guest baker=POET\u{200b}", "the baker's name is a role"),
   ("--guest baker=\u{200d}", "the baker's name is empty"),
   ("--guest poet --guest poet", "more than one --guest"),
+  ("--guest poet --guest poet=Lee", "the poet is in more than one --guest"),
   ("--champion poet --champion widow", "one --champion"),
+  ("--champion poet --champion poet", "one --champion"),
   ("--champion=poet --champion=poet", "one --champion"),
   ("--hardy plumber", "no role plumber"),
   ("--hardy widow=Gran", "no role"),
@@ -123,5 +125,28 @@ test "a name's own last mark ends a sentence" with scenarios {
     asked = run_command("4 --guest 'baker=Who?' --guest poet=Zoe --guest friar=Zoë").stdout
     expect asked.contains(">A classic turnover from Who? That bares two.<")
     expect asked.count(">Zoe</text>") == 2 and asked.count(">Zoë</text>") == 2
+  })
+}
+
+test "a named sleeper's lines don't call them he or she" with scenarios {
+  set_time_limit(120s)
+  with_tool(() => {
+    svg = run_command("11 --guest tinker=Sam --guest magistrate=Jo --guest astronomer=Lee").stdout
+    for caption in [
+      "Sam has slept in ditches, and is remembering them fondly.",
+      "Lee completes a rotation. The friar pays.",
+      "The hem creeps toward Jo’s shoulder. Nobody has said a word.",
+    ] {
+      expect svg.contains(">{caption}<")
+    }
+  })
+}
+
+test "a name that reads as another sleeper's role is quoted" with scenarios {
+  set_time_limit(120s)
+  with_tool(() => {
+    svg = run_command("4 --guest 'baker=the poet'").stdout
+    name = "<tspan unicode-bidi='plaintext'>“the poet”</tspan>"
+    expect svg.contains(">A classic turnover from {name}. That bares two.<")
   })
 }

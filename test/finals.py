@@ -327,6 +327,9 @@ def guests(*entries):
 contests = {check_final(seed).by_id("blanket")[0].get("values") for seed in SEEDS}
 assert len(contests) == len(SEEDS), "two seeds move the blanket in the same way"
 
+lowest = Playback(parse(run(-(2**63)).stdout))
+assert plates(lowest) == ["BAKER", "DUCHESS", "DROVER", "SERGEANT", "MAGISTRATE", "TINKER"]
+
 assert run(3, "--out", "final.svg").returncode == 0
 with open("final.svg", "rb") as saved:
     assert saved.read() == run(3).stdout

@@ -5,12 +5,11 @@ import hashlib
 import math
 import os
 import re
-import subprocess
 import xml.etree.ElementTree as xml
 
 from playback import FRAMES_PER_SECOND, Playback, control_points, keyframes, numbers
+from program import guests, run, svg_file
 
-PROGRAM = os.environ["PROGRAM"]
 SEEDS = [*range(12), 20, 167, -1, 2**63 - 1, -(2**63)]
 PEACEFUL_FACE = "M-23-3q8 8 16 0M7-3q8 8 16 0M-8 24q8 7 16 0"
 FREEZING = {"blue", "awake", "hugging", "shaking", "lines"}
@@ -202,10 +201,6 @@ def check_calls(svg):
     assert heave == 60 and all(roll < heave for roll in rolls), calls
 
 
-def run(*arguments):
-    return subprocess.run([PROGRAM, *map(str, arguments)], capture_output=True)
-
-
 def with_plain_ids(file):
     """The file without the prefix that all its ids have. pages.py tests that prefix."""
     return file.replace(re.search(rb"id='(f[0-9a-f]{16}-)screen'", file)[1], b"")
@@ -216,16 +211,15 @@ def parse(file):
 
 
 def digest(*arguments):
-    return hashlib.sha256(with_plain_ids(run(*arguments).stdout)).hexdigest()[:16]
+    return hashlib.sha256(with_plain_ids(svg_file(*arguments))).hexdigest()[:16]
 
 
 def check_final(*arguments):
     print(*arguments)
     started = os.times().children_user
-    result = run(*arguments)
+    file = svg_file(*arguments)
     assert os.times().children_user - started < 3, "a final takes under three seconds"
-    assert (result.returncode, result.stderr) == (0, b""), result.stderr
-    svg = parse(result.stdout)
+    svg = parse(file)
     check_loop(svg)
     check_cloth(svg)
     check_possession(svg)
@@ -308,7 +302,7 @@ def contest(film):
 
 def check_hardy(seed, role, *booking):
     film = check_final(seed, "--hardy", role, *booking)
-    plain = Playback(parse(run(seed, *(booking or guests(role))).stdout))
+    plain = Playback(parse(svg_file(seed, *(booking or guests(role)))))
     assert contest(film) == contest(plain), "being hardy changed the night"
     return film
 
@@ -320,19 +314,15 @@ def check_sleeps_on(film, second, hardy, inches, shivering):
     assert signs_of_cold(film, shivering, second) == FREEZING
 
 
-def guests(*entries):
-    return [word for entry in entries for word in ("--guest", entry)]
-
-
 contests = {check_final(seed).by_id("blanket")[0].get("values") for seed in SEEDS}
 assert len(contests) == len(SEEDS), "two seeds move the blanket in the same way"
 
-lowest = Playback(parse(run(-(2**63)).stdout))
+lowest = Playback(parse(svg_file(-(2**63))))
 assert plates(lowest) == ["BAKER", "DUCHESS", "DROVER", "SERGEANT", "MAGISTRATE", "TINKER"]
 
 assert run(3, "--out", "final.svg").returncode == 0
 with open("final.svg", "rb") as saved:
-    assert saved.read() == run(3).stdout
+    assert saved.read() == svg_file(3)
 
 lost = run(3, "--out", "missing/final.svg")
 assert lost.returncode == 1 and b"missing/final.svg" in lost.stderr, lost
@@ -348,9 +338,9 @@ for seed, pinned in {
 }.items():
     assert digest(seed) == pinned, seed
 
-film = check_final(4, *guests("tinker=Sam", "magistrate=Aunt Jo", "baker=Zoë"))
+film = check_final(4, *guests(tinker="Sam", magistrate="Aunt Jo", baker="Zoë"))
 assert plates(film) == ["Sam", "Aunt Jo", "POET", "FRIAR", "ASTRONOMER", "Zoë"]
-assert champion(film) == "Zoë" and animations(film.svg) == animations(parse(run(4).stdout))
+assert champion(film) == "Zoë" and animations(film.svg) == animations(parse(svg_file(4)))
 
 film = check_final(4, "--champion", "widow")
 assert champion(film) == "WIDOW" and plates(film).index("WIDOW") in (0, 5)
@@ -360,14 +350,14 @@ assert set(plates(film)) == {"TINKER", "MAGISTRATE", "DROVER", "POET", "DUCHESS"
 assert champion(film) == "ASTRONOMER"
 
 names = {"tinker": "W" * 12, "friar": "<b>&'\"=", "sailor": "Åsa Sjöström"}
-film = check_final(-1, "--champion", "tinker", *guests(*map("=".join, names.items())))
+film = check_final(-1, "--champion", "tinker", *guests(**names))
 assert champion(film) == "W" * 12
 check_fit(film, names.values())
 
 # The lineup whose nights are the rarest, with the widest names.
 roles = ["tinker", "magistrate", "widow", "poet", "duchess", "astronomer"]
 names = {role: letter * 12 for role, letter in zip(roles, "W@😴美ש\ufdfd")}
-film = check_final(2**63 - 1, "--champion", "astronomer", *guests(*map("=".join, names.items())))
+film = check_final(2**63 - 1, "--champion", "astronomer", *guests(**names))
 assert champion(film) == names["astronomer"]
 check_fit(film, names.values())
 
@@ -384,19 +374,19 @@ for booking, pinned in {
     assert digest(*booking.split()) == pinned, booking
 
 film = check_hardy(4, "astronomer")
-assert contest(film) == contest(Playback(parse(run(4).stdout)))
+assert contest(film) == contest(Playback(parse(svg_file(4))))
 check_sleeps_on(film, 22, "ASTRONOMER", 0, shivering="BAKER")
 
 film = check_hardy(3, "sailor")
 assert plates(film) == ["TINKER", "SAILOR", "DROVER", "FRIAR", "SERGEANT", "MAGISTRATE"]
 check_sleeps_on(film, 32, "SAILOR", 5, shivering="TINKER")
 
-gran = guests("widow=Gran")
+gran = guests(widow="Gran")
 check_sleeps_on(check_hardy(9, "widow", *gran), 42, "Gran", 10, shivering="MAGISTRATE")
-assert run(9, "--hardy", "widow", *gran).stdout == run(*gran, "--hardy", "widow", 9).stdout
+assert svg_file(9, "--hardy", "widow", *gran) == svg_file(*gran, "--hardy", "widow", 9)
 
 full = [7, *guests("drover", "poet", "duchess"), "--champion", "astronomer"]
-assert run(*full, "--hardy", "drover").stdout == run(*full).stdout, "the drover is never cold"
+assert svg_file(*full, "--hardy", "drover") == svg_file(*full), "the drover is never cold"
 
 # The baker is about to roll, and later heaves. Even the hardy shiver first.
 assert signs_of_cold(check_hardy(4, "baker"), "BAKER", 22) == FREEZING

@@ -1,16 +1,12 @@
 #!/usr/bin/env python3
 """Pastes finals into one web page, where each has to be drawn from its own parts."""
-import os
 import random
 import re
-import subprocess
 import xml.etree.ElementTree as xml
 
+from program import guests, svg_file
+
 ROLES = "tinker magistrate widow friar sailor midwife drover poet sergeant baker duchess astronomer"
-
-
-def final(*arguments):
-    return subprocess.check_output([os.environ["PROGRAM"], *map(str, arguments)])
 
 
 def words(file):
@@ -46,7 +42,8 @@ def any_command_line(rng):
     return arguments
 
 
-first, second = final(4), final(7, "--guest", "drover", "--champion", "tinker", "--hardy", "tinker")
+first = svg_file(4)
+second = svg_file(7, "--guest", "drover", "--champion", "tinker", "--hardy", "tinker")
 check_page(first, second)
 check_page(second, first)
 
@@ -54,12 +51,12 @@ check_page(second, first)
 rng = random.Random(0)
 near_misses = [[4], [4, "--hardy=astronomer"], [4, "--guest=baker=A"], [4, "--guest=baker=B"]]
 drawn = [any_command_line(rng) for _ in range(16)]
-check_page(*dict.fromkeys(final(*arguments) for arguments in near_misses + drawn))
+check_page(*dict.fromkeys(svg_file(*arguments) for arguments in near_misses + drawn))
 
 # The same final is the same file, however it was booked. In seed 4 the baker is champion anyway.
-assert final(4, "--guest", "poet", "--champion", "baker") == first
+assert svg_file(4, "--guest", "poet", "--champion", "baker") == first
 
 # A name that looks like an id or a reference is still only text.
-plain = words(final(4, "--guest", "baker=Zed"))
+plain = words(svg_file(4, *guests(baker="Zed")))
 for name in ["a id='b'", 'a id="b"', "href='#bar'", 'href="#bar"', "='url(#bar)'", '="url(#bar)"']:
-    assert words(final(4, "--guest", f"baker={name}")) == plain.replace("Zed", name), name
+    assert words(svg_file(4, *guests(baker=name))) == plain.replace("Zed", name), name

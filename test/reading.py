@@ -10,6 +10,8 @@ import subprocess
 import sys
 import tempfile
 
+from program import guests, svg_file
+
 BROWSER = shutil.which("chromium")
 if BROWSER is None:
     with open(os.environ["SKIP_FILE"], "w") as reason:
@@ -47,8 +49,7 @@ def read(markup):
 
 def check_names(seed, names, readings):
     """Each name has its one reading everywhere, and all that's around it stays in order."""
-    guests = [f"--guest={role}={name}" for role, name in names.items()]
-    lines = read(subprocess.check_output([os.environ["PROGRAM"], str(seed), *guests]).decode())
+    lines = read(svg_file(seed, *guests(**names)).decode())
     pattern = "|".join(map(re.escape, names.values()))
     for name in names.values():
         assert sum(text == name for text, _ in lines) == 2, "it's on a plate and on the bar"

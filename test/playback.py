@@ -1,4 +1,4 @@
-"""Plays a finished SVG frame by frame, as a browser would, for finals.py to measure."""
+"""Plays a finished SVG frame by frame, as a browser would."""
 import bisect
 import re
 
@@ -58,20 +58,8 @@ class Playback:
         """An x, an angle, a scale or an opacity, in each frame."""
         return [value[0] for value in self.play(element, attribute)]
 
-    def figure(self, holder):
-        """The numeral that shows through the window in `holder`, in each frame."""
-        strip = holder.find(".//*[@href='#numerals']/..")
-        numerals = {int(each.get("y")): int(each.text) for each in self.by_id("numerals")}
-        return [numerals[-y] for _, y in self.play(strip, "transform")]
-
     def by_id(self, name):
         return self.svg.find(f".//*[@id='{name}']")
 
-    def nameplates(self):
-        plates = self.svg.findall(".//*[@x='-72']/..")
-        return sorted(plates, key=lambda plate: numbers(plate.get("transform"))[0])
-
-    def heads(self):
-        """Each sleeper's x in each frame, from the left of the bed."""
-        skulls = [self.by_id(f"skull{berth}") for berth in range(6)]
-        return sorted(self.first_number(self.above(skull, 3)) for skull in skulls)
+    def animations(self):
+        return self.svg.findall(".//*[@keyTimes]")

@@ -13,9 +13,6 @@ pub type Booking {
   claim @others.size <= 4 and not @others.has(:tinker) and not @others.has(:magistrate)
   claim if @champion is some(guest) { guest is :tinker | :magistrate or @others.has(guest) }
 
-// The booking of a final that's left to its seed.
-pub const nobody = Booking {}
-
 // Returns none if there isn't room for them all. Their order makes no difference.
 pub fn Booking.of(guests: [Guest], champion: Guest? = none) -> Booking? {
   claim if result is some(booking) {

@@ -1,6 +1,4 @@
-fn booked(guests: [Guest], champion: Guest? = none) -> Booking {
-  Booking.of(guests, champion) else panic("there's room")
-}
+import ./samples { booked }
 
 test "there's room for four besides the tinker and the magistrate, counting the champion" {
   four: List<Guest> = [:widow, :friar, :sailor, :midwife]

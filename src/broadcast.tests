@@ -1,13 +1,7 @@
-import random
-import ./samples { Kind }
-
-fn show_of(seed: Int) -> Broadcast {
-  var rng = random.new(seed)
-  Broadcast(samples.stage(edit rng, each(Kind.all)))
-}
+import ./samples { Kind, show_of }
 
 test "the heave slows down, and its replay is slower still" (seed: Int) {
-  show = show_of(seed)
+  show = show_of(seed, each(Kind.all))
   expect show.frames.all(frame => frame.feed is :live or show.play(frame).move is :heave)
 
   // The heave takes 2 seconds, or 40 frames at full speed.
@@ -20,7 +14,7 @@ test "the heave slows down, and its replay is slower still" (seed: Int) {
 }
 
 test "the cloth and the camera only jump at the two ends of the replay" (seed: Int) {
-  show = show_of(seed)
+  show = show_of(seed, each(Kind.all))
   cuts = show.cuts()
   expect cuts.size == 2
   for at, frame in show.frames {
@@ -35,7 +29,7 @@ test "the cloth and the camera only jump at the two ends of the replay" (seed: I
 
 // One night twice: as it is, and with the sleeper in this berth hardy.
 fn plain_and_hardy(seed: Int, who: Berth) -> (Broadcast, Broadcast) {
-  plain = show_of(seed)
+  plain = show_of(seed, each(Kind.all))
   (plain, Broadcast(plain.night, plain.night.guests[who]))
 }
 

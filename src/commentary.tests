@@ -1,36 +1,16 @@
 import ./animation { frames_per_second }
 import ./cast { Cast, Guest }
-import ./samples { Kind }
+import ./reader { expect_time_to_read, words_in }
+import ./samples { Kind, final_of }
 import ./witness { Witness, cold_in }
-
-fn final_of(seed: Int, kind: Kind = :own) -> (Broadcast, List<Caption>) {
-  var rng = random.new(seed)
-  show = Broadcast(samples.stage(edit rng, kind))
-  captions = write(rng, show)
-  (show, captions)
-}
 
 test "every caption comes up in order, fits the screen, and stays long enough to read" {
   set_time_limit(120s)
   kind = each(Kind.all)
   for seed in 0..150 {
     (show, captions) = final_of(seed, kind)
-    var starts = captions.map(caption => {
-      show.frames.find_where(frame => caption.is_due(frame))
-        else panic("never shown: {caption.words}")
-    })
-
-    expect starts[0] == 0
-
-    starts.push(show.frames.size)
-    for at, caption in captions {
-      letters = caption.words.char_count()
-      expect letters <= 80
-
-      // Subtitles for quick readers run at up to 25 letters a second, and there are 20 frames in
-      // one.
-      expect letters * 20 <= (starts[at + 1] - starts[at]) * 25
-    }
+    expect captions.all(caption => caption.words.char_count() <= 80)
+    expect_time_to_read(show, captions, caption => caption.words)
   }
 }
 
@@ -243,20 +223,11 @@ const reporting_words: List<Text> = [
   "elbow", "ribs", "foot", "knee", "heave", "justice", "told",
 ]
 
-const non_letters = ascii_set_where(c => not c.is_letter())
-
 // The reporting words that are left in a caption, once each true phrase has been struck out.
 fn unsupported(words: Str, truths: [Text]) -> List<Text> {
   var rest = words.lower_ascii()
   for phrase in truths { rest = rest.replace(phrase.lower_ascii(), "/") }
-  rest
-    .replace("’", " ")
-    .replace("…", " ")
-    .split_in(non_letters)
-    .map(word => "{word}")
-    .filter(word => {
-      reporting_words.has(word) or Guest.from_name(word) is not none
-    })
+  words_in(rest).filter(word => reporting_words.has(word) or Guest.from_name(word) is not none)
 }
 
 expect unsupported("The poet finds the friar’s ribs.", ["the poet finds the friar’s ribs"])
@@ -310,12 +281,10 @@ test "a roll that bares two, with a third still cold, isn't called as two in the
 test "a hardy sleeper is seen to feel the cold while the caption about their wait is up" (
   seed: Int,
 ) {
-  var rng = random.new(seed)
-  staged = samples.stage(edit rng, each(Kind.all))
-  captions = write(rng, Broadcast(staged))
-  for at, play in staged.plays {
+  (show, captions) = final_of(seed, each(Kind.all))
+  for at, play in show.night.plays {
     if play.move is not :roll | :heave { continue }
-    act = motion.acts(staged, staged.guests[play.actor])[at]
+    act = motion.acts(show.night, show.night.guests[play.actor])[at]
     wait = captions.first_where(
       caption => caption.act == at and not caption.words.contains("ankle")
     ) else panic("every play is called")

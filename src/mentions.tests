@@ -1,7 +1,6 @@
-import random
-import ./broadcast { Broadcast }
 import ./form_guide { form }
-import ./samples { Kind }
+import ./reader { expect_time_to_read, words_in }
+import ./samples { Kind, final_of }
 
 const six: Cast = [:tinker, :magistrate, :poet, :friar, :astronomer, :baker]
 
@@ -52,19 +51,13 @@ test "an unnamed sleeper's lines stay as they are" {
     == "Sam has slept in ditches, and is remembering them fondly."
 }
 
-const non_letters = ascii_set_where(c => not c.is_letter())
-
 const gendered: List<Text> = [
   "he", "him", "his", "himself", "she", "her", "hers", "herself",
   "man", "woman", "sir", "madam", "lady", "gentleman", "mr", "mrs",
 ]
 
 fn has_role_or_gender(words: Str) -> Bool {
-  words.lower_ascii()
-    .replace("’", " ")
-    .replace("…", " ")
-    .split_in(non_letters)
-    .any(word => { gendered.has("{word}") or Guest.from_name(word) is not none })
+  words_in(words).any(word => gendered.has(word) or Guest.from_name(word) is not none)
 }
 
 test "none of a named sleeper's own lines has their role, or calls them he or she" {
@@ -83,19 +76,13 @@ test "with all six named, each caption names whom it did, and is still short eno
   set_time_limit(120s)
   kind = each(Kind.all)
   for seed in 0..100 {
-    var rng = random.new(seed)
-    show = Broadcast(samples.stage(edit rng, kind))
+    (show, captions) = final_of(seed, kind)
     guests = show.night.guests
     given = named(guests.map(guest => (guest, tag(guest))))
-    captions = commentary.write(rng, show)
-    var starts =
-      captions.filter_map(caption => { show.frames.find_where(frame => caption.is_due(frame)) })
-
-    starts.push(show.frames.size)
-    for at, caption in captions {
+    expect_time_to_read(show, captions, caption => spoken(caption, guests, given))
+    for caption in captions {
       words = spoken(caption, guests, given)
       expect not has_role_or_gender(words)
-      expect words.char_count() * 20 <= (starts[at + 1] - starts[at]) * 25
 
       var restored = words, original = caption.words.lower_ascii()
       for guest in guests { restored = restored.replace(tag(guest), "the {guest.name}") }
@@ -112,11 +99,9 @@ test "in any caption, a name's closing mark takes the place of a period and of n
   set_time_limit(120s)
   kind = each(Kind.all)
   for seed in 0..20 {
-    var rng = random.new(seed)
-    show = Broadcast(samples.stage(edit rng, kind))
+    (show, captions) = final_of(seed, kind)
     guests = show.night.guests
     tagged = named(guests.map(guest => (guest, tag(guest))))
-    captions = commentary.write(rng, show)
     for ending in closing_marks + ["", ".x", "'", ",", "\u{200d}"] {
       given = named(guests.map(guest => (guest, ending_in(ending, guest))))
       for caption in captions {

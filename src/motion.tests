@@ -1,15 +1,7 @@
-import random
-import ./samples { Kind }
-
-fn acts_of(seed: Int, kind: Kind = :own) -> List<Act> {
-  var rng = random.new(seed)
-  acts(samples.stage(edit rng, kind))
-}
+import ./samples { Kind, night_of }
 
 // A night's acts with nobody hardy, and then again with each of its six hardy in turn.
-fn versions_of(seed: Int, kind: Kind) -> List<List<Act>> {
-  var rng = random.new(seed)
-  staged = samples.stage(edit rng, kind)
+fn with_each_hardy(staged: Night) -> List<List<Act>> {
   [acts(staged)] + staged.guests.map(guest => acts(staged, guest))
 }
 
@@ -20,7 +12,7 @@ fn Figure.numbers(self) -> List<F64> {
 test "nothing jumps from one play to the next, or from the last to the first" {
   kind = each(Kind.all)
   for seed in 0..200 {
-    for all in versions_of(seed, kind) {
+    for all in with_each_hardy(night_of(seed, kind)) {
       for at, act in all {
         next = all[(at + 1) % all.size]
         expect act.cloth(0.0) == act.play.before.cloth
@@ -37,7 +29,7 @@ test "nothing jumps from one play to the next, or from the last to the first" {
 }
 
 test "the cause is on show before anyone turns" (seed: Int) {
-  for act in versions_of(seed, each(Kind.all)).join([]) {
+  for act in with_each_hardy(night_of(seed, each(Kind.all))).join([]) {
     for who in blanket.berths {
       expect act.figure(who, act.lead).angle == act.figure(who, 0.0).angle
     }
@@ -62,7 +54,7 @@ fn Act.spin(self, who: Berth, time: F64) -> F64 {
 test "each turn's own cause is at work as it starts" {
   kind = each(Kind.all)
   for seed in 0..200 {
-    for act in versions_of(seed, kind).join([]) {
+    for act in with_each_hardy(night_of(seed, kind)).join([]) {
       for index, turn in act.play.turns {
         (start, _) = act.turn_time(index)
         expect act.figure(turn.who, start - 0.01).angle == act.figure(turn.who, 0.0).angle
@@ -82,7 +74,7 @@ test "each turn's own cause is at work as it starts" {
 }
 
 test "a sleeper who already lies as a spoon is seen to pass the bump on" {
-  huddle = acts_of(0)[8]
+  huddle = acts(night_of(0))[8]
   (astronomer, sailor) = (huddle.play.turns[2], huddle.play.turns[3])
   expect astronomer.quarters == 0 and sailor.cause == :bump(astronomer.who)
 
@@ -91,7 +83,7 @@ test "a sleeper who already lies as a spoon is seen to pass the bump on" {
 }
 
 test "no cloth winds round a cold foot's third victim until they turn" {
-  foot = acts_of(3)[5]
+  foot = acts(night_of(3))[5]
   expect foot.play.before.cloth.spool(:left) == foot.play.turns[2].who
 
   (start, _) = foot.turn_time(2)
@@ -102,7 +94,7 @@ test "no cloth winds round a cold foot's third victim until they turn" {
 test "cloth only winds on or off a sleeper who is turning that way" {
   kind = each(Kind.all)
   for seed in 0..200 {
-    for act in acts_of(seed, kind) {
+    for act in acts(night_of(seed, kind)) {
       for frame in 1..(act.duration() * 20.0).to_int_clamped(1, 1000) {
         time = F64(frame) * 0.05
         (before, after) = (act.cloth(time - 0.05), act.cloth(time))

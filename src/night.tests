@@ -1,13 +1,10 @@
 // These judge a night by the spec's words, from the beds before and after each play.
-import ./samples { Kind }
+import ./samples { Kind, booked, night_of }
 
 fn for_many_nights(check: fn(Night)) { for_nights_of(each(Kind.all), check) }
 
 fn for_nights_of(kind: Kind, check: fn(Night)) {
-  for seed in 0..300 {
-    var rng = random.new(seed)
-    check(samples.stage(edit rng, kind))
-  }
+  for seed in 0..300 { check(night_of(seed, kind)) }
 }
 
 fn is_cold(bed: Bed, who: Berth) -> Bool { bed.cloth.possession(who) <= 10 }
@@ -71,8 +68,7 @@ test "nobody turns without a cause that's next to them" {
 }
 
 test "every night has the moments that the spec names" (seed: Int) {
-  var rng = random.new(seed)
-  night = samples.stage(edit rng, each(Kind.all))
+  night = night_of(seed, each(Kind.all))
   for move in plays.Move.all { expect night.plays.any(play => play.move == move) }
   expect night.plays.count(play => play.move is :heave) == 1
 
@@ -169,11 +165,7 @@ test "a free roller passes over a length that wouldn't unwind the other end" {
   expect first_roll(bed, guests, 3, [20, 25, 35, 40, 30])?.score() == 50
 }
 
-fn booked(guests: [Guest], champion: Guest? = none) -> Booking {
-  Booking.of(guests, champion) else panic("there's room")
-}
-
-fn night_of(seed: Int, wanted: Booking = booking.nobody) -> Night {
+fn night_for(seed: Int, wanted: Booking) -> Night {
   var rng = random.new(seed)
   book(edit rng, wanted)
 }
@@ -187,15 +179,14 @@ test "a booking's guests are in the bed, and its champion heaves" (
   guests: [Guest; 3],
   champion: Guest?,
 ) {
-  night = night_of(seed, booked(guests, champion))
+  night = night_for(seed, booked(guests, champion))
   expect Set.of(night.guests).size == 6 and guests.all(guest => night.guests.has(guest))
   expect champion is none or heaver(night) == champion
 }
 
 test "a booking that the seed's own final suits keeps it" (seed: Int) {
-  var rng = random.new(seed)
-  own = stage(edit rng)
-  expect night_of(seed, booked(own.guests[..each(0..=6)], each(none, heaver(own)))) == own
+  own = night_of(seed)
+  expect night_for(seed, booked(own.guests[..each(0..=6)], each(none, heaver(own)))) == own
 }
 
 test "booking more of a booked night's own six keeps that night" (
@@ -203,9 +194,9 @@ test "booking more of a booked night's own six keeps that night" (
   guest: Guest,
   champion: Guest?,
 ) {
-  night = night_of(seed, booked([guest], champion))
+  night = night_for(seed, booked([guest], champion))
   more = [guest] + night.guests[..each(1, 3, 6)]
-  expect night_of(seed, booked(more, each(champion, heaver(night)))) == night
+  expect night_for(seed, booked(more, each(champion, heaver(night)))) == night
 }
 
 // Any four guests, with any of the six as champion.
@@ -225,7 +216,7 @@ test "a booking whose search gives up falls back on its reserve" {
   wanted = booked([:drover, :poet, :duchess, :widow], :widow)
   var rng = random.new(1)
   night = book(edit rng, wanted, attempts: 0)
-  expect night == reserve_for(wanted.fill(edit rng)) and night != night_of(1, wanted)
+  expect night == reserve_for(wanted.fill(edit rng)) and night != night_for(1, wanted)
 }
 
 test "every lineup has a reserve night" {
@@ -245,7 +236,7 @@ test "seeds 0 to 19 give even the hardest bookings at least five different conte
   absent = each(Guest.widow, :drover)
   wanted = booked(feet.filter(guest => guest != absent), :astronomer)
   contests = List.filled_by(20, seed => {
-    night_of(seed, wanted).plays.map(play => (play.move, play.length))
+    night_for(seed, wanted).plays.map(play => (play.move, play.length))
   })
 
   expect Set.of(contests).size >= 5

@@ -1,9 +1,7 @@
-import random
-import ../samples { Kind }
+import ../samples { Kind, show_of }
 
 test "whoever acts is touching what they move" (seed: Int) {
-  var rng = random.new(seed)
-  show = Broadcast(samples.stage(edit rng, each(Kind.all)))
+  show = show_of(seed, each(Kind.all))
   for at, act in show.acts {
     frame = show.frame_at(at, act.lead)
     (who, side) = (act.play.actor, act.play.toward)

@@ -1,9 +1,7 @@
-import random
-import ../samples { Kind }
+import ../samples { Kind, show_of }
 
 test "the pen stays in the picture, wherever the camera goes" (seed: Int) {
-  var rng = random.new(seed)
-  show = Broadcast(samples.stage(edit rng, each(Kind.all)))
+  show = show_of(seed, each(Kind.all))
   for stroke in strokes(show) {
     finished = show.frames.filter(frame => {
       frame.act == stroke.act
@@ -23,8 +21,7 @@ test "the pen stays in the picture, wherever the camera goes" (seed: Int) {
 }
 
 test "the pen circles a hardy tinker's ankle, though he doesn't draw it up" (seed: Int) {
-  var rng = random.new(seed)
-  show = Broadcast(samples.stage(edit rng, each(Kind.all)), :tinker)
+  show = show_of(seed, each(Kind.all), hardy: :tinker)
   (stroke, who) = (round_the_ankle(show), night.berth_of(show.night.guests, :tinker))
   frame = show.frames.first_where(each => each.act == stroke.act and each.time > 2.0)
     else panic("the aside is longer than that")

@@ -11,17 +11,17 @@ pub type Booking {
   pub readonly champion: Guest? = none,
 }
   claim @others.size <= 4 and not @others.has(:tinker) and not @others.has(:magistrate)
-  claim if @champion is some(guest) { guest is :tinker | :magistrate or @others.has(guest) }
+  claim if @champion is some(guest) { guest.is_in_every_bed() or @others.has(guest) }
 
 // Returns none if there isn't room for them all. Their order makes no difference.
 pub fn Booking.of(guests: [Guest], champion: Guest? = none) -> Booking? {
   claim if result is some(booking) {
     booking.champion == champion
-      and every guest in guests { guest is :tinker | :magistrate or booking.others.has(guest) }
+      and every guest in guests { guest.is_in_every_bed() or booking.others.has(guest) }
   }
 
   others = Guest.all.filter(guest => {
-    guest is not :tinker | :magistrate and (guests.has(guest) or champion == guest)
+    not guest.is_in_every_bed() and (guests.has(guest) or champion == guest)
   })
 
   if others.size > room { return none }
@@ -48,10 +48,10 @@ pub fn Booking.fill(self, edit rng: random.Rng) -> Lineup {
   for guest in waiting {
     invariant every booked in @others { others.has(booked) }
 
-    if others.size < room and guest is not :tinker | :magistrate { others.push_unique(guest) }
+    if others.size < room and not guest.is_in_every_bed() { others.push_unique(guest) }
   }
 
-  six = Guest.all.filter(guest => guest is :tinker | :magistrate or others.has(guest))
+  six = Guest.all.filter(guest => guest.is_in_every_bed() or others.has(guest))
   champion = @champion else six[favorite]
   Lineup { champion, rivals: six.filter(guest => guest != champion) }
 }

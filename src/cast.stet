@@ -21,16 +21,24 @@ pub table Guest | full_name: Str    | patience: Int | winds: Int | weapon: Weapo
   astronomer    | "Dr. Zenith"      | 3             | 25         | :cold_foot     | false
 }
 
+// These two are there whoever else is booked.
+const in_every_bed: [Guest; 2] = [:tinker, :magistrate]
+
+pub fn Guest.is_in_every_bed(self) -> Bool {
+  // The claims on bookings rely on this.
+  claim result == (self is :tinker | :magistrate)
+
+  in_every_bed.has(self)
+}
+
 // The six in one bed, from left to right.
 pub type Cast = List<Guest> where it.size == 6
 
-// The tinker and the magistrate always qualify.
 pub fn draw(edit rng: random.Rng) -> Cast {
   claim result.has(:tinker) and result.has(:magistrate)
 
-  var guests = rng.sample(Guest.all.filter(guest => guest is not :tinker | :magistrate), 4)
-  guests.push(:tinker)
-  guests.push(:magistrate)
+  var guests = rng.sample(Guest.all.filter(guest => not guest.is_in_every_bed()), 4)
+  guests.extend(in_every_bed)
   rng.shuffle(edit guests)
   guests
 }

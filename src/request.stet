@@ -29,7 +29,7 @@ fn all_roles() -> LogLine {
 pub fn parse(entries: [Text], champion_role: Text? = none, hardy_role: Text? = none) -> Request {
   // The hardy guest is always booked.
   claim if succeeds and result.hardy is some(guest) {
-    guest is :tinker | :magistrate or result.booking.others.has(guest)
+    guest.is_in_every_bed() or result.booking.others.has(guest)
   }
 
   var guests = List<Guest>(), given = Names()

@@ -43,7 +43,7 @@ fn main() -> u8 {
     return cli.report(cli.invalid("sleepers", e.message()))
   }
 
-  svg = picture.of_seed(options.seed, wanted.booking, wanted.names, wanted.hardy)
+  svg = picture.draw(options.seed, wanted)
   io.save_or_print(options.out?.path(), add => add(svg)) catch e {
     return io.report(1, "sleepers: {e}")
   }

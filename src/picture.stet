@@ -9,21 +9,19 @@ import ./art/pen
 import ./art/scoreboard
 import ./art/sleepers
 import ./art/titles
-import ./booking { Booking }
 import ./broadcast { Broadcast }
-import ./cast { Guest }
 import ./commentary
 import ./curves { Point }
-import ./names { Names }
 import ./night
+import ./request { Request }
 
 const room: Html = embed "art/room.svg"
 
-// It uses no clock, file or outside randomness, so a seed and a booking always give the same final.
-pub fn of_seed(seed: Int, wanted: Booking, names: Names, hardy: Guest?) -> Text
-    uses markup.any_html {
+// It uses no clock, file or outside randomness, so a seed and a request always give the same final.
+pub fn draw(seed: Int, request: Request) -> Text uses markup.any_html {
+  Request { booking, names, hardy } = request
   var rng = random.new(seed)
-  show = Broadcast(night.book(edit rng, wanted), hardy)
+  show = Broadcast(night.book(edit rng, booking), hardy)
   scene = Html.join([
     room,
     scoreboard.nameplates(show, names),

@@ -98,11 +98,11 @@ pub fn Broadcast.camera(self, frame: Frame) -> Camera {
     pan = mix(150.0, 50.0, ramp(frame.time, act.lead, act.pull)) * F64(act.play.toward.sign)
     close_up(Point(drape.bed_center + pan, 318.0), 1.36, 1.0)
   } else if frame.act == @night.ankle_play {
-    x = frame.x(night.berth_of(@night.guests, :tinker))
+    x = frame.x(@night.guests.berth_of(:tinker))
     weight = pulse(frame.time, 0.0, motion.ankle_seconds, 0.8)
     close_up(Point(mix(x, drape.bed_center, 0.3), 500.0), 2.0, weight)
   } else if frame.act == @night.creep_play {
-    x = frame.x(night.berth_of(@night.guests, :magistrate))
+    x = frame.x(@night.guests.berth_of(:magistrate))
     weight = pulse(frame.time, act.creep_start(), act.duration(), 0.8)
     close_up(Point(mix(x, drape.bed_center, 0.3), 250.0), 1.9, weight)
   } else {

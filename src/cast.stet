@@ -1,5 +1,6 @@
 // The travelers who may share the bed, and their sleeping habits.
 import random
+import ./blanket { Berth }
 
 pub type Weapon = elbow | cold_foot
 
@@ -33,6 +34,10 @@ pub fn Guest.is_in_every_bed(self) -> Bool {
 
 // The six in one bed, from left to right.
 pub type Cast = List<Guest> where it.size == 6
+
+pub fn Cast.berth_of(self, guest: Guest) -> Berth {
+  @find(guest) else panic("only those who are in every bed are looked for")
+}
 
 pub fn draw(edit rng: random.Rng) -> Cast {
   claim result.has(:tinker) and result.has(:magistrate)

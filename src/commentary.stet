@@ -53,7 +53,7 @@ fn Commentator.call_roll(edit self, show: Broadcast, act: Act) {
   (name, notes) = (@names[who], form(show.night.guests[who]))
   var start = 0.0
   if @act == show.night.ankle_play {
-    @say(0.0, night.berth_of(show.night.guests, :tinker), [
+    @say(0.0, show.night.guests.berth_of(:tinker), [
       "If I can just draw your attention to the tinker’s ankle. Nothing on it at all.",
       "There. The tinker’s ankle. You cannot leave that unmarked at this level.",
       "Look at the space around the tinker’s ankle. Acres of it.",
@@ -117,7 +117,7 @@ fn Commentator.call_strike(edit self, play: Play) {
 }
 
 fn Commentator.call_creep(edit self, show: Broadcast, act: Act) {
-  who = night.berth_of(show.night.guests, :magistrate)
+  who = show.night.guests.berth_of(:magistrate)
   is_gaining = act.play.before.cloth.leaves_out(who)
   @say(
     act.creep_start() + 0.4,

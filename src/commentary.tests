@@ -207,7 +207,7 @@ fn true_of_ending(seen: Witness, guests: [Guest], showing: Frame) -> List<Text> 
 
 fn true_of_close_ups(seen: Witness, guests: Cast, showing: Frame) -> List<Text> {
   var phrases = List<Text>()
-  (tinker, magistrate) = (night.berth_of(guests, :tinker), night.berth_of(guests, :magistrate))
+  (tinker, magistrate) = (guests.berth_of(:tinker), guests.berth_of(:magistrate))
   if showing.cloth.possession(tinker) == 0 { phrases.push("the tinker’s ankle") }
   if seen.sees_hem_creep_to(magistrate) {
     phrases.push("the magistrate’s shoulder")
@@ -257,8 +257,8 @@ fn false_reports(seed: Int) -> List<Text> {
 
 // Whose name belongs above a caption. One about the whole bed has nobody's.
 fn rightful_subject(caption: Caption, seen: Witness, guests: Cast) -> Berth? {
-  if caption.words.contains("ankle") { return night.berth_of(guests, :tinker) }
-  if caption.words.contains("shoulder") { return night.berth_of(guests, :magistrate) }
+  if caption.words.contains("ankle") { return guests.berth_of(:tinker) }
+  if caption.words.contains("shoulder") { return guests.berth_of(:magistrate) }
   if caption.words.contains("knee") { return seen.making(figure => figure.knee) }
   seen.roller() else seen.making(figure => figure.jab + figure.kick)
 }

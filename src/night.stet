@@ -170,11 +170,11 @@ fn play_out(edit rng: random.Rng, guests: Cast, rolling: Rolling) -> Night? {
   if not is_varied(played) or is_upstaged(played) { return none }
 
   creep_play = try played.find_last_where(play => {
-    creeping_hem(play, berth_of(guests, :magistrate)) is not none
+    creeping_hem(play, guests.berth_of(:magistrate)) is not none
   })
 
   ankle_play = try played.find_last_where(play => {
-    play.move is :roll and play.before.cloth.held(berth_of(guests, :tinker)) == 0
+    play.move is :roll and play.before.cloth.held(guests.berth_of(:tinker)) == 0
   })
 
   truce = plays.huddle(played[played.size - 1], bare_side)
@@ -308,11 +308,6 @@ fn is_upstaged(played: [Play]) -> Bool {
   heave = played[played.size - 1]
   record = heave.after.cloth.held(heave.actor)
   played.any(play => blanket.berths.any(who => play.before.cloth.held(who) >= record))
-}
-
-pub fn berth_of(guests: Cast, guest: Guest) -> Berth {
-  guests.find(guest)
-    else panic("only the tinker and the magistrate are looked for, and they qualify")
 }
 
 // The loose hem that a strike drags to within a hand's breadth of this sleeper's shoulder.

@@ -72,7 +72,7 @@ test "every night has the moments that the spec names" (seed: Int) {
   for move in plays.Move.all { expect night.plays.any(play => play.move == move) }
   expect night.plays.count(play => play.move is :heave) == 1
 
-  tinker = berth_of(night.guests, :tinker)
+  tinker = night.guests.berth_of(:tinker)
   expect night.plays[night.ankle_play].before.cloth.possession(tinker) == 0
   expect night.plays[night.creep_play].move is :elbow | :cold_foot
 }

@@ -45,7 +45,7 @@ fn ink(show: Broadcast, stroke: Stroke) -> Html {
 }
 
 fn round_the_ankle(show: Broadcast) -> Stroke {
-  (act, who) = (show.night.ankle_play, night.berth_of(show.night.guests, :tinker))
+  (act, who) = (show.night.ankle_play, show.night.guests.berth_of(:tinker))
   frame = show.frame_at(act, 1.0)
   ankle = body.ankle(show, frame, who, blanket.nearer_side(who))
   line = ring(Point(frame.x(who) + ankle.x, ankle.y - 4.0), 37.0, 28.0)
@@ -54,7 +54,7 @@ fn round_the_ankle(show: Broadcast) -> Stroke {
 
 // A ring round the shoulder, and an arrow for the hem that's coming for it.
 fn at_the_shoulder(show: Broadcast) -> List<Stroke> {
-  (act, who) = (show.night.creep_play, night.berth_of(show.night.guests, :magistrate))
+  (act, who) = (show.night.creep_play, show.night.guests.berth_of(:magistrate))
   (start, end) = (show.acts[act].creep_start() + 0.6, show.acts[act].duration() - 0.4)
   frame = show.frame_at(act, start)
   heading = F64(show.acts[act].play.toward.sign)

@@ -22,7 +22,7 @@ test "the pen stays in the picture, wherever the camera goes" (seed: Int) {
 
 test "the pen circles a hardy tinker's ankle, though he doesn't draw it up" (seed: Int) {
   show = show_of(seed, each(Kind.all), hardy: :tinker)
-  (stroke, who) = (round_the_ankle(show), night.berth_of(show.night.guests, :tinker))
+  (stroke, who) = (round_the_ankle(show), show.night.guests.berth_of(:tinker))
   frame = show.frames.first_where(each => each.act == stroke.act and each.time > 2.0)
     else panic("the aside is longer than that")
 

@@ -1,7 +1,6 @@
 // Plays out one night from a seed. The sleepers' habits decide most of it.
 import random
 import ./blanket { Berth, Blanket, Side, inch }
-import ./booking { Booking, Lineup }
 import ./cast { Cast, Guest }
 import ./plays { Bed, Play, Winds }
 
@@ -69,99 +68,13 @@ spec fn is_contested(play: Play) -> Bool {
 }
 
 // How many inches an ordinary roll winds: the sleeper's usual number, or any of `plays.all_winds`.
-type Rolling = by_habit | freely
+pub type Rolling = by_habit | freely
 
 // How often someone who has just turned lashes out, if there's anyone to hit.
 const chance_of_a_strike = 0.6
 
-// About one attempt in 560 is fit to be the final, so none of the 2^64 seeds is expected to need
-// even a third of this many.
-const max_attempts = 100_000
-
-// The final for a seed whose search gives up. The build finds it, and fails if it can't.
-const reserve: Night = first_final()
-
-fn first_final() -> Night {
-  var rng = random.new(0)
-  search(edit rng, max_attempts) else panic("no night is fit to be the final")
-}
-
-pub fn stage(edit rng: random.Rng, attempts: Size = max_attempts) -> Night {
-  // Every seed gets a night.
-  claim terminates
-  claim never panics
-
-  search(edit rng, attempts) else reserve
-}
-
-// Most nights are dull or end in a deadlock, so this plays them until one is fit to be the final.
-fn search(edit rng: random.Rng, attempts: Size) -> Night? {
-  for _ in 0..attempts {
-    if attempt(edit rng) is some(night) { return night }
-  }
-
-  none
-}
-
-fn attempt(edit rng: random.Rng) -> Night? {
-  guests = cast.draw(edit rng)
-  play_out(edit rng, guests, :by_habit)
-}
-
-// The hardest lineup takes about 35,000 attempts on average. This many take under a second.
-const max_booked_attempts = 400_000
-
-// The seed's own final if it suits the booking, and otherwise another night that does.
-pub fn book(edit rng: random.Rng, wanted: Booking, attempts: Size = max_booked_attempts) -> Night {
-  // The booked guests are in the bed, and the booked champion is the one who heaves.
-  claim every guest in wanted.others { result.guests.has(guest) }
-  claim if wanted.champion is some(champion) {
-    every play in result.plays {
-      if play.move is :heave { result.guests[play.actor] == champion }
-    }
-  }
-
-  own = stage(edit rng)
-  if own.suits(wanted) { return own }
-
-  lineup = wanted.fill(edit rng)
-  search_for(edit rng, lineup, attempts) else reserve_for(lineup)
-}
-
-fn Night.suits(self, wanted: Booking) -> Bool {
-  wanted.others.all(guest => @guests.has(guest))
-    and (wanted.champion is none or wanted.champion == @champion())
-}
-
-spec fn fields(night: Night, lineup: Lineup) -> Bool {
-  night.champion() == lineup.champion
-    and night.guests.has(lineup.champion)
-    and every guest in lineup.rivals { night.guests.has(guest) }
-}
-
-// The night for a seed whose search gives up. It doesn't depend on the seed, so a test can try it
-// for every lineup that there is.
-fn reserve_for(lineup: Lineup) -> Night {
-  claim fields(result, lineup)
-
-  var rng = random.new(0)
-  search_for(edit rng, lineup, max_booked_attempts) else panic("every lineup has a night")
-}
-
-fn search_for(edit rng: random.Rng, lineup: Lineup, attempts: Size) -> Night? {
-  claim if result is some(night) { fields(night, lineup) }
-
-  for _ in 0..attempts {
-    guests = lineup.draw_berths(edit rng)
-    night = play_out(edit rng, guests, :freely) else continue
-    if night.champion() == lineup.champion { return night }
-  }
-
-  none
-}
-
 // One night with these guests in these berths, or none if it isn't fit to be the final.
-fn play_out(edit rng: random.Rng, guests: Cast, rolling: Rolling) -> Night? {
+pub fn play_out(edit rng: random.Rng, guests: Cast, rolling: Rolling) -> Night? {
   proved require guests.has(:tinker), guests.has(:magistrate)
   claim if result is some(night) { night.guests == guests }
 

@@ -12,8 +12,8 @@ import ./art/titles
 import ./broadcast { Broadcast }
 import ./commentary
 import ./curves { Point }
-import ./night
 import ./request { Request }
+import ./search
 
 const room: Html = embed "art/room.svg"
 
@@ -21,7 +21,7 @@ const room: Html = embed "art/room.svg"
 pub fn draw(seed: Int, request: Request) -> Text uses markup.any_html {
   Request { booking, names, hardy } = request
   var rng = random.new(seed)
-  show = Broadcast(night.book(edit rng, booking), hardy)
+  show = Broadcast(search.booked_night(edit rng, booking), hardy)
   scene = Html.join([
     room,
     scoreboard.nameplates(show, names),

@@ -6,6 +6,7 @@ import ./broadcast { Broadcast }
 import ./cast { Guest }
 import ./commentary { Caption }
 import ./night { Night }
+import ./search
 
 // The seed's own night, or its night for four guests and a champion who are picked at random.
 pub type Kind = own | booked
@@ -15,10 +16,10 @@ pub fn booked(guests: [Guest], champion: Guest? = none) -> Booking {
 }
 
 fn stage(edit rng: random.Rng, kind: Kind) -> Night {
-  if kind is :own { return night.stage(edit rng) }
+  if kind is :own { return search.own_night(edit rng) }
 
   six = cast.draw(edit rng)
-  night.book(edit rng, booked(six, six[0]))
+  search.booked_night(edit rng, booked(six, six[0]))
 }
 
 pub fn night_of(seed: Int, kind: Kind = :own) -> Night {

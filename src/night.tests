@@ -80,8 +80,8 @@ test "every night has the moments that the spec names" (seed: Int) {
 test "the less patient of two cold sleepers acts first" {
   guests: Cast = [:tinker, :sailor, :friar, :widow, :magistrate, :baker]
   bed = (plays.roll(plays.opening(:left), guests, 0) else panic("the tinker can roll")).after
-  expect crack(bed, guests, [0; 6])?.actor == 5
-  expect crack(bed, guests, [0, 0, 0, 0, 3, 0])?.actor == 4
+  expect least_patient_acts(bed, guests, [0; 6])?.actor == 5
+  expect least_patient_acts(bed, guests, [0, 0, 0, 0, 3, 0])?.actor == 4
 }
 
 // Each play that a sleeper has been cold through, without a break, has cost them a second.

@@ -79,9 +79,9 @@ test "every night has the moments that the spec names" (seed: Int) {
 
 test "the less patient of two cold sleepers acts first" {
   guests: Cast = [:tinker, :sailor, :friar, :widow, :magistrate, :baker]
-  bed = (plays.roll(plays.opening(:left), guests, 0) else panic("the tinker can roll")).after
-  expect least_patient_acts(bed, guests, [0; 6])?.actor == 5
-  expect least_patient_acts(bed, guests, [0, 0, 0, 0, 3, 0])?.actor == 4
+  bed = (plays.roll(plays.opening(:left), guests, 0, 30) else panic("the tinker can roll")).after
+  expect least_patient_acts(bed, guests, [0; 6], :by_habit)?.actor == 5
+  expect least_patient_acts(bed, guests, [0, 0, 0, 0, 3, 0], :by_habit)?.actor == 4
 }
 
 // Each play that a sleeper has been cold through, without a break, has cost them a second.
@@ -98,7 +98,7 @@ test "nobody rolls ahead of a cold sleeper who has less patience left, and could
       for who in blanket.berths {
         is_keener = patience_left(night, at, who) < patience_left(night, at, play.actor)
         if not is_cold(play.before, who) or not is_keener { continue }
-        expect plays.roll(play.before, night.guests, who) is none
+        expect plays.roll(play.before, night.guests, who, night.guests[who].winds) is none
         expect kind is :own or plays.roll(play.before, night.guests, who, 40) is none
         expect plays.strike(play.before, night.guests, who, if who < 3 { :right } else { :left })
           is none
@@ -130,7 +130,7 @@ test "a sleeper who rolls freely winds 20, 25, 30, 35 or 40 inches" {
   guests: Cast = [:tinker, :sailor, :friar, :widow, :magistrate, :baker]
   var rng = random.new(1), wound = Set<Int>()
   for _ in 0..20_000 {
-    night = play_out(edit rng, guests, :freely) else continue
+    night = play_out(edit rng, guests, :first_of(plays.all_winds)) else continue
     for play in night.plays {
       if play.move is :roll and play.actor == 0 { wound.add(inches_wound(play)) }
     }
@@ -145,5 +145,5 @@ test "a free roller passes over a length that wouldn't unwind the other end" {
 
   // The hem is right at the widow's hand, so it takes all 40 inches to unwind the tinker.
   expect plays.roll(bed, guests, 3, 35) is none
-  expect first_roll(bed, guests, 3, [20, 25, 35, 40, 30])?.score() == 50
+  expect Winding.first_of([20, 25, 35, 40, 30]).roll(bed, guests, 3)?.score() == 50
 }

@@ -7,19 +7,37 @@ spec fn is_contested(play: Play) -> Bool {
   play.move is :roll | :elbow | :cold_foot | :heave and play.after.cloth.pitch == blanket.sprawled
 }
 
-// How many inches an ordinary roll winds: the sleeper's usual number, or any of `plays.all_winds`.
-pub type Rolling = by_habit | freely
+// How many inches an ordinary roll winds: the sleeper's usual number, or the first of these lengths
+// that they can roll with. So in the second case, nobody waits who could have rolled further.
+pub type Winding = by_habit | first_of([Winds; 5])
+
+// Each play tries the lengths in a new order.
+fn Winding.shuffled(self, edit rng: random.Rng) -> Winding {
+  :first_of(lengths) = self else return self
+  var order = lengths
+  rng.shuffle(edit order)
+  :first_of(order)
+}
+
+fn Winding.roll(self, bed: Bed, guests: Cast, who: Berth) -> Play? {
+  :first_of(lengths) = self else return plays.roll(bed, guests, who, guests[who].winds)
+  for winds in lengths {
+    if plays.roll(bed, guests, who, winds) is some(play) { return play }
+  }
+
+  none
+}
 
 // How often someone who has just turned lashes out, if there's anyone to hit.
 const chance_of_a_strike = 0.6
 
 // One night with these guests in these berths, or none if it isn't fit to be the final.
-pub fn play_out(edit rng: random.Rng, guests: Cast, rolling: Rolling) -> Night? {
+pub fn play_out(edit rng: random.Rng, guests: Cast, winding: Winding) -> Night? {
   proved require guests.has(:tinker), guests.has(:magistrate)
   claim if result is some(night) { night.guests == guests }
 
   bare_side = Side.all[rng.below(2)]
-  var played = try contest(edit rng, guests, plays.opening(bare_side), rolling)
+  var played = try contest(edit rng, guests, plays.opening(bare_side), winding)
   if not is_varied(played) or is_upstaged(played) { return none }
 
   creep_play = try played.find_last_where(play => {
@@ -43,7 +61,7 @@ pub fn play_out(edit rng: random.Rng, guests: Cast, rolling: Rolling) -> Night? 
 }
 
 // The plays up to and including the heave, or none if play stalls or drags on.
-fn contest(edit rng: random.Rng, guests: Cast, opening: Bed, rolling: Rolling) -> List<Play>? {
+fn contest(edit rng: random.Rng, guests: Cast, opening: Bed, winding: Winding) -> List<Play>? {
   proved require opening == plays.opening(:left) or opening == plays.opening(:right)
   claim if result is some(played) {
     7 <= played.size <= 9
@@ -68,9 +86,10 @@ fn contest(edit rng: random.Rng, guests: Cast, opening: Bed, rolling: Rolling) -
       none
     }
 
-    choices: [Winds; 5]? = if rolling is :freely { shuffled_winds(edit rng) } else { none }
+    this_time = winding.shuffled(edit rng)
     play = retort
-      else (try least_patient_acts(bed, guests, waited, may_heave: played.size >= 6, choices))
+      else (try least_patient_acts(bed, guests, waited, this_time, may_heave: played.size >= 6))
+
     played.push(play)
     if play.move is :heave { return played }
 
@@ -82,12 +101,6 @@ fn contest(edit rng: random.Rng, guests: Cast, opening: Bed, rolling: Rolling) -
   }
 
   none
-}
-
-fn shuffled_winds(edit rng: random.Rng) -> [Winds; 5] {
-  var choices = plays.all_winds
-  rng.shuffle(edit choices)
-  choices
 }
 
 // The last sleeper to turn flings out a limb, though nobody strikes straight back.
@@ -110,8 +123,8 @@ fn least_patient_acts(
   bed: Bed,
   guests: Cast,
   waited: [Size; 6],
+  winding: Winding,
   may_heave: Bool = false,
-  choices: [Winds; 5]? = none,
 ) -> Play? {
   claim if result is some(play) {
     play.before == bed
@@ -127,20 +140,9 @@ fn least_patient_acts(
 
   for who in bed.left_out().sorted_by(berth => guests[berth].patience - waited[berth]) {
     if may_heave and plays.heave(bed, guests, who) is some(play) { return play }
-    if first_roll(bed, guests, who, choices) is some(play) { return play }
+    if winding.roll(bed, guests, who) is some(play) { return play }
     inward = blanket.nearer_side(who).opposite()
     if plays.strike(bed, guests, who, inward) is some(play) { return play }
-  }
-
-  none
-}
-
-// Winds the first of the choices that frees the hem, so nobody waits who could have rolled further.
-// With no choices, the sleeper goes by habit.
-fn first_roll(bed: Bed, guests: Cast, who: Berth, choices: [Winds; 5]?) -> Play? {
-  lengths = choices else return plays.roll(bed, guests, who)
-  for winds in lengths {
-    if plays.roll(bed, guests, who, winds) is some(play) { return play }
   }
 
   none

@@ -183,9 +183,9 @@ spec fn can_wind(cloth: Blanket, actor: Berth, wound: Int) -> Bool {
   cloth.pitch == sprawled and near.wound == 0 and 0 <= gap <= 30 * inch and gap + wound >= far.wound
 }
 
-// An ordinary roll, which winds what the sleeper's habit says unless it's given other inches.
-pub fn roll(bed: Bed, guests: Cast, actor: Berth, winds: Winds? = none) -> Play? {
-  claim (result is not none) == can_wind(bed.cloth, actor, (winds else guests[actor].winds) * inch)
+// An ordinary roll, which winds this many inches.
+pub fn roll(bed: Bed, guests: Cast, actor: Berth, winds: Winds) -> Play? {
+  claim (result is not none) == can_wind(bed.cloth, actor, winds * inch)
   claim if result is some(play) {
     play.move is :roll and play.actor == actor and play.before == bed
   }
@@ -195,7 +195,7 @@ pub fn roll(bed: Bed, guests: Cast, actor: Berth, winds: Winds? = none) -> Play?
   // No ordinary roll matches the heave.
   claim if result is some(play) { play.score() < 60 }
 
-  wind_up(bed, guests, :roll, actor, (winds else guests[actor].winds) * inch)
+  wind_up(bed, guests, :roll, actor, winds * inch)
 }
 
 // The decisive roll, which winds up half the blanket. It takes the room at the edge of the bed.

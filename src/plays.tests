@@ -1,7 +1,9 @@
 const guests: Cast = [:tinker, :sailor, :friar, :widow, :magistrate, :baker]
 
+fn roll_by_habit(bed: Bed, who: Berth) -> Play? { roll(bed, guests, who, guests[who].winds) }
+
 fn first_roll() -> Play {
-  roll(opening(:left), guests, 0) else panic("the tinker can roll")
+  roll_by_habit(opening(:left), 0) else panic("the tinker can roll")
 }
 
 test "whoever is left out rolls, and bares the far side" {
@@ -16,17 +18,17 @@ test "a roll can wind more or less than the sleeper's habit" {
 }
 
 test "nobody rolls while they're covered" {
-  expect roll(opening(:left), guests, each(1..6)) is none
+  expect roll_by_habit(opening(:left), each(1..6)) is none
 }
 
 test "a reply spins the last roller out" {
-  reply = roll(first_roll().after, guests, 4) else panic("the magistrate can roll")
+  reply = roll_by_habit(first_roll().after, 4) else panic("the magistrate can roll")
   expect reply.turns[1] == Turn { who: 0, quarters: 3, cause: :tug }
   expect reply.newly_bared() == [0]
 
   // The baker is still cold, but the hem is under the magistrate.
   expect reply.after.left_out() == [0, 5]
-  expect roll(reply.after, guests, 5) is none
+  expect roll_by_habit(reply.after, 5) is none
 }
 
 test "an elbow turns a neighbor" {

@@ -4,6 +4,7 @@ import random
 import ./booking { Booking, Lineup }
 import ./cast
 import ./night { Night }
+import ./plays
 
 // About one attempt in 560 is fit to be the final, so none of the 2^64 seeds is expected to need
 // even a third of this many.
@@ -88,7 +89,7 @@ fn search_lineup(edit rng: random.Rng, lineup: Lineup, attempts: Size) -> Night?
 
   for _ in 0..attempts {
     guests = lineup.draw_berths(edit rng)
-    played = night.play_out(edit rng, guests, :freely) else continue
+    played = night.play_out(edit rng, guests, :first_of(plays.all_winds)) else continue
     if played.champion() == lineup.champion { return played }
   }
 

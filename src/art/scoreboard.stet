@@ -6,16 +6,17 @@ import ../broadcast { Broadcast }
 import ../cast { Guest }
 import ../curves { Point, ramp }
 import ../drape
+import ../mentions { Piece }
 import ../names { Names }
 import ./cloth
-import ./typeset
+import ./typeset { Slot }
 import ./wardrobe
 
 const bar_pixels_per_inch = 8.0
 
-// The pixels that a name has on its plate, and in a share of 14 inches, where it starts to show.
-const plate_room = 104
-const share_room = 78
+// A name starts to show in a share of 14 inches, so that's all the room that it can count on.
+const plate_slot = Slot { face: :bold_sans, font_size: 13.0, room: 104 }
+const share_slot = Slot { face: :bold_sans, font_size: 11.5, room: 78 }
 
 // Each figure is a window onto a tall strip of all the numbers, this far apart.
 const numeral_spacing = 30
@@ -53,26 +54,25 @@ fn nameplate(show: Broadcast, names: Names, who: Berth) -> Html {
     """
 }
 
-fn plate_label(guest: Guest, names: Names) -> Html {
-  name = names.of(guest)
-    else return "<text x='-16' y='5' fill='#fff' font-size='13' font-weight='bold' text-anchor='middle'>{guest.name.upper_ascii()}</text>"
+fn label(guest: Guest, names: Names) -> Piece {
+  if names.of(guest) is some(name) { :name(name) } else { :words(guest.name.upper_ascii()) }
+}
 
-  // A stack of accents could otherwise climb off the plate.
+fn plate_label(guest: Guest, names: Names) -> Html {
+  text: Html = "<text x='-16' y='5' fill='#fff' font-size='{plate_slot.font_size}' font-weight='bold' text-anchor='middle'></text>"
+  shown = label(guest, names)
+  if shown is :words(_) { return plate_slot.fill(text, [shown]) }
+
+  // A name's stack of accents could otherwise climb off the plate.
   """
     <clipPath id='plate{Int(guest)}'><path d='M-72-13h112v26h-112z'/></clipPath>
-    <text x='-16' y='5' fill='#fff' font-size='13' font-weight='bold' text-anchor='middle' clip-path='url(#plate{Int(guest)})'
-     textLength='{typeset.length(name, :bold_sans, 13.0, plate_room)}' lengthAdjust='spacingAndGlyphs' xml:space='preserve'>{typeset.isolated(name)}</text>
+    {plate_slot.fill(typeset.clipped(text, "plate", Int(guest)), [shown])}
     """
 }
 
 fn share_label(guest: Guest, names: Names) -> Html {
-  name = names.of(guest)
-    else return "<text x='34' y='18.5' font-size='11.5' font-weight='bold'>{guest.name.upper_ascii()}</text>"
-
-  """
-    <text x='34' y='18.5' font-size='11.5' font-weight='bold'
-     textLength='{typeset.length(name, :bold_sans, 11.5, share_room)}' lengthAdjust='spacingAndGlyphs' xml:space='preserve'>{typeset.isolated(name)}</text>
-    """
+  text: Html = "<text x='34' y='18.5' font-size='{share_slot.font_size}' font-weight='bold'></text>"
+  share_slot.fill(text, [label(guest, names)])
 }
 
 pub fn panel(show: Broadcast, names: Names) -> Html {

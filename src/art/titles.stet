@@ -2,18 +2,19 @@
 import markup
 import ../animation { faded }
 import ../broadcast { Broadcast, Feed }
+import ../cast { Guest }
 import ../commentary { Caption }
 import ../curves { Point, pulse, ramp }
 import ../form_guide
 import ../mentions { Piece }
 import ../names { Names }
 import ./cloth
-import ./typeset
+import ./typeset { Slot }
 import ./wardrobe
 
-// In pixels. The view from the footboard starts 810 from a caption's left edge.
-const caption_room = 790
-const heading_room = 300
+// The view from the footboard starts 810 pixels from a caption's left edge.
+const title_slot = Slot { face: :bold_sans, font_size: 17.0, room: 300 }
+const spoken_slot = Slot { face: :italic_serif, font_size: 22.0, room: 790 }
 
 pub fn captions(show: Broadcast, names: Names, script: [Caption]) -> Html {
   var starts = script.map(caption => {
@@ -35,51 +36,39 @@ pub fn captions(show: Broadcast, names: Names, script: [Caption]) -> Html {
   }))
 }
 
-fn lettering(show: Broadcast, names: Names, caption: Caption) -> Html {
-  var color: Str = "#ffe03a"
-  var heading: Html = "<tspan font-weight='bold' fill='{color}'>THE FIELD</tspan>"
-  var note: Text = "six strangers · have not been introduced"
-  if caption.subject is some(who) {
-    guest = show.night.guests[who]
-    color = wardrobe.look(guest).color
-    habit = form_guide.form(guest).habit
-    if names.of(guest) is some(name) {
-      heading = """
-        <tspan font-weight='bold' fill='{color}'
-         textLength='{typeset.length(name, :bold_sans, 17.0, heading_room)}' lengthAdjust='spacingAndGlyphs' xml:space='preserve'>{typeset.isolated(name)}</tspan>
-        """
-      note = "the {guest.name} · {habit}"
-    } else {
-      heading = "<tspan font-weight='bold' fill='{color}'>THE {guest.name.upper_ascii()}</tspan>"
-      note = "{guest.full_name} · {habit}"
-    }
+// The name caption, which goes above the commentator's words.
+data Heading { color: Str, title: Piece, note: Text }
+
+fn heading_for(subject: Guest?, names: Names) -> Heading {
+  guest = subject else {
+    note = "six strangers · have not been introduced"
+    return Heading { color: "#ffe03a", title: :words("THE FIELD"), note }
   }
 
+  (color, habit) = (wardrobe.look(guest).color, form_guide.form(guest).habit)
+  if names.of(guest) is some(name) {
+    Heading { color, title: :name(name), note: "the {guest.name} · {habit}" }
+  } else {
+    title = Piece.words("THE {guest.name.upper_ascii()}")
+    Heading { color, title, note: "{guest.full_name} · {habit}" }
+  }
+}
+
+fn lettering(show: Broadcast, names: Names, caption: Caption) -> Html {
+  heading = heading_for(caption.subject.map(who => show.night.guests[who]), names)
+  title =
+    title_slot.fill("<tspan font-weight='bold' fill='{heading.color}'></tspan>", [heading.title])
   """
-    <path d='M24 724h6v62h-6z' fill='{color}'/>
-    <text x='42' y='743' font-size='17' fill='#a5a1c9'>{heading}<tspan dx='14'>{note}</tspan></text>
+    <path d='M24 724h6v62h-6z' fill='{heading.color}'/>
+    <text x='42' y='743' font-size='{title_slot.font_size}' fill='#a5a1c9'>{title}<tspan dx='14'>{heading.note}</tspan></text>
     {spoken_line(mentions.pieces(caption, show.night.guests, names))}
     """
 }
 
 fn spoken_line(pieces: [Piece]) -> Html {
   font = "Times New Roman, Liberation Serif, Times, serif"
-  if pieces is [:words(words)] {
-    return "<text x='42' y='776' font-size='22' font-style='italic' font-family='{font}' fill='#fff'>{words}</text>"
-  }
-
-  line = pieces.map(piece => "{piece.shown()}").join("")
-  """
-    <text x='42' y='776' font-size='22' font-style='italic' font-family='{font}' fill='#fff'
-     textLength='{typeset.length(line, :italic_serif, 22.0, caption_room)}' lengthAdjust='spacingAndGlyphs' xml:space='preserve'>{pieces.map(in_place)}</text>
-    """
-}
-
-fn in_place(piece: Piece) -> Html {
-  match piece {
-    :words(words) => "{words}"
-    :name(name) => typeset.isolated(name)
-  }
+  text: Html = "<text x='42' y='776' font-size='{spoken_slot.font_size}' font-style='italic' font-family='{font}' fill='#fff'></text>"
+  spoken_slot.fill(text, pieces)
 }
 
 const inns: [Str; 8] = [

@@ -1,13 +1,53 @@
-// Sets names, and estimates how wide text is. The viewer chooses the fonts, so wherever there's a
-// name, the SVG holds the text to that width or to the room that it has. A poor estimate can't make
-// it overflow.
+// Sets lettering that may have a name in it. The viewer chooses the fonts, so wherever there's a
+// name, the SVG holds the text to its estimated width or to the room that it has. A poor estimate
+// can't make it overflow.
 import markup
 import unicode
+import ../mentions { Piece }
+
+// A place for one line. Its element takes its `font-size` from here. Both numbers are in pixels.
+pub data Slot { face: Face, font_size: F64, room: Size }
+
+// Puts the line into an empty element, such as `<text x='0'></text>`.
+pub fn Slot.fill(self, empty: Html, line: [Piece]) -> Html {
+  content = Html.join(line.map(in_place))
+  if line.all(piece => piece is :words(_)) { return extended(empty, "", content) }
+
+  pixels = length(line.map(piece => "{piece.shown()}").join(""), @face, @font_size, @room)
+  fitting = "\n textLength='{pixels}' lengthAdjust='spacingAndGlyphs' xml:space='preserve'"
+  extended(empty, fitting, content)
+}
+
+// The empty element, clipped by the path whose id is `kind` and then `number`.
+pub fn clipped(empty: Html, kind: Literal, number: Int) -> Html {
+  extended(empty, " clip-path='url(#{kind}{number})'", "")
+}
+
+// Html can't hold attributes without their tag. They aren't escaped here, so they must only ever be
+// made of literals and numbers.
+fn extended(empty: Html, attributes: Str, content: Html) -> Html {
+  (opening, some(closing)) = empty.text().cut_text("></") else panic("the element is empty")
+  markup.any_html("{opening}{attributes}>{content.text()}</{closing}")
+}
+
+test "only a line with a name is held to a length, and either kind is escaped" {
+  slot = Slot { face: :bold_sans, font_size: 100.0, room: 50 }
+  expect slot.fill("<text></text>", [:words("></")]).text() == "<text>&gt;&lt;/</text>"
+  expect slot.fill("<text></text>", [:name("></")]).text()
+    == "<text\n textLength='50' lengthAdjust='spacingAndGlyphs' xml:space='preserve'>&gt;&lt;/</text>"
+}
+
+fn in_place(piece: Piece) -> Html {
+  match piece {
+    :words(words) => "{words}"
+    :name(name) => isolated(name)
+  }
+}
 
 // A name that takes its direction from its own letters. Otherwise one that reads from right to left
 // would have its last mark at its start, and two would swap places in a line. No script before
 // Hebrew's block reads that way.
-pub fn isolated(name: Str) -> Html {
+fn isolated(name: Str) -> Html {
   if name.char_list().all(c => c < '\u{590}') { return "{name}" }
   "<tspan unicode-bidi='plaintext'>{name}</tspan>"
 }
@@ -33,7 +73,7 @@ const italic_serif_widths: [Int; 95] = [
 ]
 
 // The `textLength` for this text, in pixels.
-pub fn length(text: Str, face: Face, size: F64, room: Size) -> Int {
+fn length(text: Str, face: Face, size: F64, room: Size) -> Int {
   claim result <= room
 
   hundredths = unicode.graphemes(text).map(grapheme => width(grapheme, face)).sum()

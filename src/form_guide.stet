@@ -1,15 +1,20 @@
-// The commentator's notes on each finalist.
+// The commentator's notes on each finalist. As in commentary.stet, a name only goes in where a line
+// says "the" and the role, and a line that says he or she has a second wording for `is_named`.
 import ./cast { Guest }
 
 // `habit` goes in their name caption. The rest are lines for while they shiver, and as they roll.
 pub data Form { habit: Str, enduring: [Str; 2], rolling: Str }
 
-pub fn form(guest: Guest) -> Form {
+pub fn form(guest: Guest, is_named: Bool = false) -> Form {
   match guest {
     :tinker => Form {
       habit: "trusts nobody with the saucepan",
       enduring: [
-        "The tinker has slept in ditches. He is remembering them fondly.",
+        if is_named {
+          "The tinker has slept in ditches, and is remembering them fondly."
+        } else {
+          "The tinker has slept in ditches. He is remembering them fondly."
+        },
         "That faint rattle you can hear is the saucepan.",
       ],
       rolling: "The tinker makes a running repair.",
@@ -20,7 +25,11 @@ pub fn form(guest: Guest) -> Form {
         "The magistrate is considering whether this would be theft.",
         "The magistrate has heard the arguments, and is very cold.",
       ],
-      rolling: "The magistrate finds for himself.",
+      rolling: if is_named {
+        "The magistrate awards full costs."
+      } else {
+        "The magistrate finds for himself."
+      },
     }
     :widow => Form {
       habit: "has outlasted three husbands",
@@ -100,7 +109,11 @@ pub fn form(guest: Guest) -> Form {
         "The astronomer is observing the blanket from a great distance.",
         "The astronomer calculates that it should be back by Thursday.",
       ],
-      rolling: "The astronomer rotates on his axis.",
+      rolling: if is_named {
+        "The astronomer completes a rotation."
+      } else {
+        "The astronomer rotates on his axis."
+      },
     }
   }
 }

@@ -1,7 +1,6 @@
 // Puts the guests' names into a caption, which the commentator wrote with their roles. Only the
 // commentator's words are searched, so a name is never taken for part of a line.
 import ./cast { Cast, Guest }
-import ./commentary { Caption }
 import ./names { Names, key, visible }
 
 pub type Piece = words(Text) | name(Text)
@@ -12,21 +11,8 @@ pub fn Piece.shown(self) -> Str {
   }
 }
 
-// Each phrase that calls a caption's subject he or she, and what's said of a named sleeper instead.
-const rewordings: List<(Text, Text)> = [
-  (". He is remembering", ", and is remembering"),
-  ("finds for himself", "awards full costs"),
-  ("rotates on his axis", "completes a rotation"),
-  ("has told him", "has said a word"),
-]
-
-pub fn pieces(caption: Caption, guests: Cast, names: Names) -> List<Piece> {
-  var words = caption.words
-  if caption.subject is some(who) and names.of(guests[who]) is not none {
-    for (phrase, neutral) in rewordings { words = words.replace(phrase, neutral) }
-  }
-
-  var found = List<Piece>(), rest = words[..]
+pub fn pieces(line: Str, guests: Cast, names: Names) -> List<Piece> {
+  var found = List<Piece>(), rest = line
   while first_mention(rest, guests, names) is some((at, guest, name)) {
     found.push(:words(rest[..at]))
     found.push(:name(if is_mistakable(name, guests, names) { "“{name}”" } else { name }))
@@ -38,6 +24,7 @@ pub fn pieces(caption: Caption, guests: Cast, names: Names) -> List<Piece> {
   found
 }
 
+// The only words that a name replaces. They may start with a capital.
 fn mention(guest: Guest) -> Text { "the {guest.name}" }
 
 fn has_closing_mark(name: Str) -> Bool {

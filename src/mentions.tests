@@ -1,3 +1,4 @@
+import ./commentary { Caption }
 import ./form_guide { form }
 import ./reader { expect_time_to_read, words_in }
 import ./samples { Kind, final_of }
@@ -10,45 +11,52 @@ fn named(given: [(Guest, Text)]) -> Names {
   all
 }
 
-fn spoken(caption: Caption, guests: Cast, given: Names) -> Text {
-  pieces(caption, guests, given).map(piece => "{piece.shown()}").join("")
+fn spoken(line: Str, guests: Cast, given: Names) -> Text {
+  pieces(line, guests, given).map(piece => "{piece.shown()}").join("")
 }
 
-fn reworded(words: Str, given: [(Guest, Text)]) -> Text {
-  spoken(Caption { act: 0, time: 0.0, subject: 0, words }, six, named(given))
-}
+fn with_names(line: Str, given: [(Guest, Text)]) -> Text { spoken(line, six, named(given)) }
 
 test "a name stands wherever the role would, exactly as typed" {
-  expect reworded("Over goes the magistrate.", [(:magistrate, "Aunt Jo")]) == "Over goes Aunt Jo."
-  expect reworded("There. The tinker’s ankle.", [(:tinker, "sam")]) == "There. sam’s ankle."
-  expect reworded("The poet finds the friar’s ribs.", [(:friar, "Zoë")])
+  expect with_names("Over goes the magistrate.", [(:magistrate, "Aunt Jo")]) == "Over goes Aunt Jo."
+  expect with_names("There. The tinker’s ankle.", [(:tinker, "sam")]) == "There. sam’s ankle."
+  expect with_names("The poet finds the friar’s ribs.", [(:friar, "Zoë")])
     == "The poet finds Zoë’s ribs."
 }
 
 test "a name is never itself reworded" {
-  expect reworded("The poet finds the friar.", [(:poet, "the friar"), (:friar, "The poet")])
+  expect with_names("The poet finds the friar.", [(:poet, "the friar"), (:friar, "The poet")])
     == "the friar finds The poet."
 
-  expect reworded("The tinker pays.", [(:tinker, "has told him")]) == "has told him pays."
+  expect with_names("The tinker pays.", [(:tinker, "has told him")]) == "has told him pays."
 }
 
 test "a name that reads as an unnamed sleeper's role is put in quotes" {
-  expect reworded("The baker finds the poet.", [(:baker, "The Poet")])
+  expect with_names("The baker finds the poet.", [(:baker, "The Poet")])
     == "“The Poet” finds the poet."
 
-  expect reworded("The baker pays.", [(:baker, "the widow")]) == "the widow pays."
+  expect with_names("The baker pays.", [(:baker, "the widow")]) == "the widow pays."
 }
 
 test "so is one that only differs from that role in ways that can't be seen" {
   name = each("the poet\u{200b}", "\u{2060} THE POET", "the po\u{ad}et")
-  expect reworded("The baker finds the poet.", [(:baker, name)]) == "“{name}” finds the poet."
+  expect with_names("The baker finds the poet.", [(:baker, name)]) == "“{name}” finds the poet."
 }
 
 test "an unnamed sleeper's lines stay as they are" {
   line = form(:tinker).enduring[0]
-  expect reworded(line, [(:poet, "Sam")]) == line
-  expect reworded(line, [(:tinker, "Sam")])
+  expect with_names(line, [(:poet, "Sam")]) == line
+  expect with_names(form(:tinker, is_named: true).enduring[0], [(:tinker, "Sam")])
     == "Sam has slept in ditches, and is remembering them fondly."
+}
+
+// Between them, these seeds have every line that has a second wording.
+test "naming one sleeper rewords no caption about anyone else" {
+  (seed, who) = (each(1, 11), each(0..6))
+  (show, plain) = final_of(seed)
+  (_, captions) = final_of(seed, names: named([(show.night.guests[who], "Sam")]))
+  expect captions.filter(caption => caption.subject != who)
+    == plain.filter(caption => caption.subject != who)
 }
 
 const gendered: List<Text> = [
@@ -62,32 +70,44 @@ fn has_role_or_gender(words: Str) -> Bool {
 
 test "none of a named sleeper's own lines has their role, or calls them he or she" {
   guest = each(Guest.all)
-  notes = form(guest)
+  notes = form(guest, is_named: true)
   for words in [notes.habit, notes.rolling, notes.enduring[0], notes.enduring[1]] {
-    caption = Caption { act: 0, time: 0.0, subject: 0, words }
-    expect not has_role_or_gender(spoken(caption, List.filled(6, guest), named([(guest, "Sam")])))
+    expect not has_role_or_gender(spoken(words, List.filled(6, guest), named([(guest, "Sam")])))
   }
 }
 
 // The longest names, which each say whom they stand for.
 fn tag(guest: Guest) -> Text { "#{Int(guest)}".pad_end(12, '#') }
 
+fn all_tagged() -> Names { named(Guest.all.map(guest => (guest, tag(guest)))) }
+
+// All that's said differently of a named sleeper, besides the name.
+const rewordings: List<(Text, Text)> = [
+  (". He is remembering", ", and is remembering"),
+  ("finds for himself", "awards full costs"),
+  ("rotates on his axis", "completes a rotation"),
+  ("has told him", "has said a word"),
+]
+
 test "with all six named, each caption names whom it did, and is still short enough to read" {
   set_time_limit(120s)
-  kind = each(Kind.all)
+  (kind, tagged) = (each(Kind.all), all_tagged())
   for seed in 0..100 {
-    (show, captions) = final_of(seed, kind)
+    (_, plain) = final_of(seed, kind)
+    (show, captions) = final_of(seed, kind, tagged)
     guests = show.night.guests
-    given = named(guests.map(guest => (guest, tag(guest))))
-    expect_time_to_read(show, captions, caption => spoken(caption, guests, given))
-    for caption in captions {
-      words = spoken(caption, guests, given)
+    expect captions.size == plain.size
+    expect_time_to_read(show, captions, caption => spoken(caption.words, guests, tagged))
+    for at, caption in captions {
+      expect Caption { ..caption, words: plain[at].words } == plain[at]
+
+      words = spoken(caption.words, guests, tagged)
       expect not has_role_or_gender(words)
 
-      var restored = words, original = caption.words.lower_ascii()
+      var restored = words
       for guest in guests { restored = restored.replace(tag(guest), "the {guest.name}") }
       for (phrase, neutral) in rewordings { restored = restored.replace(neutral, phrase) }
-      expect restored.lower_ascii() == original
+      expect restored.lower_ascii() == plain[at].words.lower_ascii()
     }
   }
 }
@@ -97,21 +117,20 @@ const closing_marks: List<Text> = [".", "!", "?", "…", "...", "!\u{fe0f}", ". 
 
 test "in any caption, a name's closing mark takes the place of a period and of nothing else" {
   set_time_limit(120s)
-  kind = each(Kind.all)
+  (kind, tagged) = (each(Kind.all), all_tagged())
   for seed in 0..20 {
-    (show, captions) = final_of(seed, kind)
+    (show, captions) = final_of(seed, kind, tagged)
     guests = show.night.guests
-    tagged = named(guests.map(guest => (guest, tag(guest))))
     for ending in closing_marks + ["", ".x", "'", ",", "\u{200d}"] {
       given = named(guests.map(guest => (guest, ending_in(ending, guest))))
       for caption in captions {
-        var expected = spoken(caption, guests, tagged)
+        var expected = spoken(caption.words, guests, tagged)
         for guest in guests {
           if closing_marks.has(ending) { expected = expected.replace("{tag(guest)}.", tag(guest)) }
           expected = expected.replace(tag(guest), ending_in(ending, guest))
         }
 
-        expect spoken(caption, guests, given) == expected
+        expect spoken(caption.words, guests, given) == expected
       }
     }
   }

@@ -40,7 +40,7 @@ pub fn draw(seed: Int, request: Request) -> Text uses markup.any_html {
     <g clip-path='url(#screen)'>
     {through_camera(show, scene)}
     {scoreboard.panel(show, names)}
-    {titles.captions(show, names, commentary.write(rng, show))}
+    {titles.captions(show, names, commentary.write(rng, show, names))}
     {titles.banner(show, seed)}
     {titles.wipes(show)}
     </g>

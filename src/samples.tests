@@ -5,6 +5,7 @@ import ./booking { Booking }
 import ./broadcast { Broadcast }
 import ./cast { Guest }
 import ./commentary { Caption }
+import ./names { Names }
 import ./night { Night }
 import ./search
 
@@ -32,9 +33,13 @@ pub fn show_of(seed: Int, kind: Kind = :own, hardy: Guest? = none) -> Broadcast 
 }
 
 // As in the program, the commentator draws on the random numbers that the night leaves.
-pub fn final_of(seed: Int, kind: Kind = :own) -> (Broadcast, List<Caption>) {
+pub fn final_of(
+  seed: Int,
+  kind: Kind = :own,
+  names: Names = Names(),
+) -> (Broadcast, List<Caption>) {
   var rng = random.new(seed)
   show = Broadcast(stage(edit rng, kind))
-  captions = commentary.write(rng, show)
+  captions = commentary.write(rng, show, names)
   (show, captions)
 }

@@ -61,7 +61,7 @@ fn lettering(show: Broadcast, names: Names, caption: Caption) -> Html {
   """
     <path d='M24 724h6v62h-6z' fill='{heading.color}'/>
     <text x='42' y='743' font-size='{title_slot.font_size}' fill='#a5a1c9'>{title}<tspan dx='14'>{heading.note}</tspan></text>
-    {spoken_line(mentions.pieces(caption, show.night.guests, names))}
+    {spoken_line(mentions.pieces(caption.words, show.night.guests, names))}
     """
 }
 

@@ -31,6 +31,12 @@ pub fn Names.give(edit self, guest: Guest, typed: Str) {
       and every _, other in old @given { key(other) != key(name) }
   }
 
+  // Two names differ by more than the case of A to Z.
+  claim if succeeds {
+    @given.get(guest) is some(name)
+      and every _, other in old @given { not other.equals_no_case_ascii(name) }
+  }
+
   name = trim_spaces(typed)
   if name.is_empty() or looks_empty(name) { fail Problem.empty }
   if name.char_list().any(c => not is_text(c)) { fail Problem.not_text }
@@ -41,8 +47,9 @@ pub fn Names.give(edit self, guest: Guest, typed: Str) {
 }
 
 // What names and roles are compared by. It leaves out invisible characters, the spaces at the ends,
-// case, and how an accent was typed.
-pub fn key(name: Str) -> Text { unicode.name_key(visible(name)) }
+// case, and how an accent was typed. `name_key` would fold A to Z too, but doesn't claim to, so
+// lowering them first is what proves the last claim on `give`.
+pub fn key(name: Str) -> Text { unicode.name_key(visible(name.lower_ascii())) }
 
 // What a reader sees of a name.
 pub fn visible(name: Str) -> Text {

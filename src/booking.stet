@@ -52,6 +52,7 @@ pub fn Booking.fill(self, edit rng: random.Rng) -> Lineup {
   }
 
   six = Guest.all.filter(guest => guest.is_in_every_bed() or others.has(guest))
+  prove every guest in @others { six.has(guest) }
   champion = @champion else six[favorite]
   Lineup { champion, rivals: six.filter(guest => guest != champion) }
 }

@@ -6,7 +6,6 @@ import ../blanket
 import ../broadcast { Broadcast, Feed }
 import ../curves { Point, mix, pulse, ramp }
 import ../motion
-import ../night
 import ./body
 import ./cloth
 
